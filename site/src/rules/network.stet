@@ -1,0 +1,40 @@
+// The tower's sensors. The basement and the roof always have one, so every span lies between two.
+import ./recording { Recording }
+import ./tower { Floor, Span, basement, roof }
+
+pub type Network { pub readonly recordings: List<Recording> }
+  claim runs_from_basement_to_roof(@recordings)
+
+fn runs_from_basement_to_roof(recordings: [Recording]) -> Bool {
+  recordings.size >= 2
+    and recordings[0].floor == basement
+    and recordings[recordings.size - 1].floor == roof
+    and every upper in 0..recordings.size {
+      every lower in 0..upper { recordings[lower].floor < recordings[upper].floor }
+    }
+}
+
+pub fn Network.new(take recordings: List<Recording>) -> Network {
+  require runs_from_basement_to_roof(recordings)
+
+  Network { recordings }
+}
+
+pub fn Network.has_sensor(self, floor: Floor) -> Bool {
+  @recordings.any(recording => recording.floor == floor)
+}
+
+// The position of the nearest recording at or below the span's floor. The next one is the nearest
+// at or above its ceiling.
+pub fn Network.position_below(self, span: Span) -> Size {
+  claim result + 1 < @recordings.size
+  claim @recordings[result].floor <= span < @recordings[result + 1].floor
+
+  var position = 0
+  while @recordings[position + 1].floor <= span { position += 1 }
+  position
+}
+
+pub fn Network.below(self, span: Span) -> read Recording { @recordings[@position_below(span)] }
+
+pub fn Network.above(self, span: Span) -> read Recording { @recordings[@position_below(span) + 1] }
