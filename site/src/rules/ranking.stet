@@ -1,0 +1,62 @@
+// The order in which to inspect the spans, and how each stands against the limit.
+import ./lean { Limit, Reading, read_span }
+import ./network { Network }
+import ./tower { Span, elevation_mm, roof }
+
+// No case means "safe", since a record can't show that.
+pub table Standing | label: Str {
+  over             | "Over the limit"
+  not_ruled_out    | "Can't be ruled out"
+  not_seen_over    | "Not seen over"
+}
+
+pub fn standing(reading: Reading, limit: Limit) -> Standing {
+  claim (result == :over) == reading.lean.is_over(limit)
+
+  // A saturated sensor never makes a span look as if it stayed under the limit.
+  claim if reading.is_lower_bound { result != :not_seen_over }
+
+  if reading.lean.is_over(limit) { return :over }
+  if reading.is_lower_bound { :not_ruled_out } else { :not_seen_over }
+}
+
+// Every span's reading, with the furthest lean first. In a tie, the lower span comes first.
+pub fn rank(network: Network) -> List<Reading> {
+  claim result.size == roof
+  claim every span: Span { result.has(read_span(network, span)) }
+  claim every i in 1..result.size { result[i - 1].lean.one_in() <= result[i].lean.one_in() }
+
+  var readings = List.filled_by(roof, span => read_span(network, span))
+  readings.sort_by(reading => reading.lean.one_in())
+  readings
+}
+
+// Spans that show the same lean share a place, since nothing was seen that tells them apart.
+pub fn place_of(reading: Reading, readings: [Reading]) -> Int {
+  1 + readings.count(other => other.lean.one_in() < reading.lean.one_in())
+}
+
+pub fn spans_that_are(wanted: Standing, readings: [Reading], limit: Limit) -> List<Reading> {
+  claim every reading in readings { result.has(reading) == (standing(reading, limit) == wanted) }
+
+  readings.filter(reading => standing(reading, limit) == wanted)
+}
+
+// The harm to avoid is a team that isn't sent. If the sensors around a span were ever too far out
+// of line, that span is on the list.
+pub proof fn no_span_is_missed(network: Network, limit: Limit, span: Span, instant: Size) {
+  spec below = network.below(span)
+  spec above = network.above(span)
+
+  require instant < below.movement.size and instant < above.movement.size
+  require (above.movement[instant] - below.movement[instant]).abs() * limit
+    > (elevation_mm(above.floor) - elevation_mm(below.floor)) * 1000
+
+  claim any listed in spans_that_are(:over, rank(network), limit) { listed.span == span }
+
+  reading = read_span(network, span)
+  prove reading.lean.shift.abs() >= (above.movement[instant] - below.movement[instant]).abs()
+  prove reading.lean.is_over(limit)
+  prove rank(network).has(reading)
+  prove spans_that_are(:over, rank(network), limit).has(reading)
+}
