@@ -2,8 +2,8 @@
 import math { tau }
 import ./sampling { quiet_count, step_seconds }
 
-// Anything slower than this is taken for a sensor's drift. The tower sways ten times as fast.
-const drift_hertz = 0.04
+// Anything slower than this is taken for a sensor's drift. The tower sways 30 times as fast.
+const drift_hertz = 0.015
 
 type Pass = low | high
 

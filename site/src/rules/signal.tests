@@ -19,8 +19,13 @@ test "an offset of a tenth of a gal drifts 5 m in 100 s, unless it's removed" {
   expect largest_size(steady_movement(still)) < 0.001
 }
 
+// This zero creeps three times as fast as any in a drill.
 test "100 gal every 2 s is a sway of 10.13 cm, even while the sensor's zero creeps" {
   shaking = wave(0.5)
-  creeping = List.filled_by(sample_count, i => 100.0 * shaking[i] + 0.3 + 0.01 * seconds(i))
+  creeping = List.filled_by(sample_count, i => {
+    swell = 1.0 / (1.0 + (40.0 - seconds(i)).exp())
+    100.0 * swell * shaking[i] + 0.3 + 0.0001 * seconds(i)
+  })
+
   expect settled_size(steady_movement(creeping)).is_near(10.13, 0.02)
 }

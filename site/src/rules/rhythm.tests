@@ -1,0 +1,51 @@
+import ../drill/quake { Quake, ground_shaking }
+import ../drill/sensors
+import ../drill/structure { respond }
+import ./samples { swaying }
+
+fn ringing(before: F64, after: F64) -> List<Int> {
+  List.filled_by(sample_count, i => {
+    period = if i < 3000 { before } else { after }
+    (9000.0 * (tau * sampling.seconds(i) / period).sin()).to_int_clamped()
+  })
+}
+
+fn beats_of(shaking: [Int]) -> List<Beat> { track(swaying(0, 0.0), Recording(21, 10_000, shaking)) }
+
+test "a roof that slows from 2 s to 2.5 s is 25% slower and 36% softer" {
+  found = compare(beats_of(ringing(2.0, 2.5))) else panic("there's no rhythm")
+  expect found.before.is_near(2.0, 0.01) and found.after.is_near(2.5, 0.01)
+  expect (found.percent_longer(), found.percent_softer()) == (25, 36)
+}
+
+test "a change of under 3% isn't reported" {
+  changes = [1.94, 1.96, 2.04, 2.06].map(after => Comparison { before: 2.0, after }.change())
+  expect changes == [:quicker, :none_seen, :none_seen, :slower]
+}
+
+test "the beats around a saturated sample have no period" {
+  var shaking = ringing(2.0, 2.0)
+  shaking[2025] = 10_000
+  missing = beats_of(shaking).filter(beat => beat.period is none)
+  expect missing.map(beat => beat.at / per_second) == List.filled_by(15, i => 36 + i)
+}
+
+test "a still or wholly saturated record has no rhythm" {
+  expect compare(beats_of(List.filled(sample_count, each(0, 10_000)))) is none
+}
+
+fn simulated_beats(quake: Quake, number: Int) -> List<Beat> {
+  network = sensors.record(respond(ground_shaking(quake, number), number), [], 500, number)
+  track(network.recordings[0], network.recordings[1])
+}
+
+// The sound tower's springs and masses have a period of 2.13 to 2.14 s, by where its weak span is.
+test "a quake that cracks nothing leaves the rhythm as it was, even during the shaking" {
+  beats = simulated_beats(:offshore, each(1..7))
+  expect compare(beats)?.change() == :none_seen
+  expect beats.filter_map(beat => beat.period).all(period => period.is_near(2.135, 0.06))
+}
+
+test "a quake that cracks the tower slows it" {
+  expect compare(simulated_beats(each(Quake.beneath, Quake.trough), 4))?.change() == :slower
+}
