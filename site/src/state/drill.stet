@@ -1,0 +1,25 @@
+// The drill that's being rehearsed, and all that follows from it.
+import ../drill/quake { Quake, ground_shaking }
+import ../drill/sensors
+import ../drill/structure { respond }
+import ../rules/lean { Limit }
+import ../rules/ranking { rank }
+import ../rules/tower { Floor }
+
+pub type DrillNumber = Int where 1 <= it <= 9999, "Enter a drill number from 1 to 9999."
+
+pub var kind = Quake.beneath
+pub var number: DrillNumber = 4
+pub var limit: Limit = 200
+pub var sensor_floors: List<Floor> = sensors.usual_floors
+pub var range_gal = sensors.usual_range_gal
+
+pub live truth = respond(ground_shaking(@kind, @number), @number)
+pub live network = sensors.record(@truth, @sensor_floors, @range_gal, @number)
+pub live readings = rank(@network)
+
+pub fn set_kind(chosen: Quake) { @kind = chosen }
+
+pub fn set_number(chosen: DrillNumber) { @number = chosen }
+
+pub fn set_limit(entered: Limit) { @limit = entered }

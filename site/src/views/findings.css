@@ -1,0 +1,5 @@
+.alarming { color: var(--over) }
+.spans { display: flex; flex-wrap: wrap; align-items: center; gap: 4px; margin-bottom: 6px; color: var(--tone); font-size: 12.5px }
+.spans strong { margin-right: 4px }
+.span { padding: 3px 7px; border-radius: 4px; background: color-mix(in srgb, var(--tone) 10%, transparent); color: inherit; font-size: inherit; white-space: nowrap }
+.span b { color: var(--foreground) }

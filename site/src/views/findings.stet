@@ -1,0 +1,43 @@
+// Every span that's over the limit, and every one that a saturated sensor leaves in doubt.
+import ../rules/lean { Reading }
+import ../rules/ranking { Standing, spans_that_are }
+import ../rules/tower { span_name }
+import ../rules/wording { lean_text }
+import ../state/drill
+
+pub view Findings() {
+  live over = spans_that_are(:over, drill.readings, drill.limit)
+  live in_doubt = spans_that_are(:not_ruled_out, drill.readings, drill.limit)
+
+  <section class="panel findings">
+    <header>
+      <h2 aria-live="polite" class.alarming={not @over.is_empty()}>
+        if @over.is_empty() {
+          "No span was seen to lean past 1/{drill.limit}"
+        } else {
+          "{@over.size.with_noun("span", "spans")} leaned past 1/{drill.limit}"
+        }
+      </h2>
+      <label class="inline">
+        "Lean limit: 1 in"
+        <input inputmode="numeric" value={drill.limit} on.change={drill.set_limit(value)}/>
+      </label>
+    </header>
+    <Spans standing={:over} readings={@over}/>
+    <Spans standing={:not_ruled_out} readings={@in_doubt}/>
+    <p class="note">
+      "These records say where to look first. They can't show that the building is safe."
+    </p>
+  </section>
+}
+
+view Spans(standing: Standing, readings: [Reading]) {
+  if readings.is_empty() { return }
+
+  <div class="spans standing-{standing.name}" role="group" aria-label={standing.label}>
+    <strong>{standing.label}</strong>
+    for reading in readings {
+      <span class="span"><b>{span_name(reading.span)}</b>" {lean_text(reading)}"</span>
+    }
+  </div>
+}

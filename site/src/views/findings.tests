@@ -1,0 +1,41 @@
+import test_tabs { open_tab }
+import ./steps { enter, enter_limit, texts }
+
+with test_tabs
+
+// In the simulation, these four spans truly lean by 1/143, 1/141, 1/143 and 1/150.
+test "the spans over the limit are listed, and those that a saturated sensor hides" {
+  tab = open_tab("/")
+  enter_limit(tab, "160")
+  expect texts(tab, ".findings h2") == ["4 spans leaned past 1/160"]
+  expect texts(tab, ".findings .standing-over .span")
+    == ["12F–13F 1/144 est.", "13F–14F 1/144 est.", "14F–15F 1/144 est.", "11F–12F 1/152"]
+  expect texts(tab, ".findings .standing-not_ruled_out .span")
+    == ["19F–20F ≥ 1/497 est.", "20F–Roof ≥ 1/497 est."]
+}
+
+test "a tight limit lists all 21 spans, and a loose one still lists those in doubt" {
+  tab = open_tab("/")
+  enter_limit(tab, "1000")
+  expect texts(tab, ".findings .standing-over .span").size == 21
+  enter_limit(tab, "144")
+  expect texts(tab, ".findings h2") == ["No span was seen to lean past 1/144"]
+  expect texts(tab, ".findings .span b") == ["19F–20F", "20F–Roof"]
+}
+
+test "a limit that makes no sense leaves the last one in force" {
+  tab = open_tab("/")
+  for text in ["", "0", "-5", "half", "100001"] {
+    enter_limit(tab, text)
+    expect texts(tab, ".findings h2") == ["12 spans leaned past 1/200"]
+  }
+}
+
+test "a drill's number brings back the same findings" {
+  tab = open_tab("/")
+  first = texts(tab, ".findings .span")
+  enter(tab, "Drill no.", "5")
+  expect texts(tab, ".findings .span") != first
+  enter(tab, "Drill no.", "4")
+  expect texts(tab, ".findings .span") == first
+}

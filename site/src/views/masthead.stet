@@ -1,0 +1,30 @@
+import ../drill/quake { Quake }
+import ../state/drill
+
+pub view Masthead() {
+  <header class="masthead dark">
+    <hgroup>
+      <h1>"How the Building Swayed"</h1>
+      <p>"A drill with made-up records. {drill.kind.summary}"</p>
+    </hgroup>
+    <div class="row">
+      <div class="segmented" role="group" aria-label="Quake">
+        for kind in Quake.all {
+          <button aria-pressed={kind == drill.kind} on.click={drill.set_kind(kind)}>
+            {kind.title}
+          </button>
+        }
+      </div>
+      <label class="inline">
+        "Drill no."
+        <input
+          type="number"
+          min="1"
+          max="9999"
+          value={drill.number}
+          on.change={drill.set_number(value)}
+        />
+      </label>
+    </div>
+  </header>
+}

@@ -1,0 +1,1 @@
+.standing { color: var(--tone); font-weight: 600; white-space: nowrap }

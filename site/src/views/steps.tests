@@ -1,0 +1,11 @@
+// Steps that the page's tests share.
+import test_tabs { BrowserTab, css }
+
+pub fn enter(tab: BrowserTab, field: Str, text: Str) {
+  tab.type(field, text)
+  tab.press("enter")
+}
+
+pub fn enter_limit(tab: BrowserTab, text: Str) { enter(tab, "Lean limit: 1 in", text) }
+
+pub fn texts(tab: BrowserTab, selector: Str) -> List<Text> { tab.texts(css(selector)) }
