@@ -2,12 +2,14 @@
 import ./views/findings { Findings }
 import ./views/masthead { Masthead }
 import ./views/ranking_table { RankingTable }
+import ./views/sketch { Sketch }
 
 view Page() {
   <div>
     <Masthead/>
     <main>
       <Findings/>
+      <div class="workbench"><Sketch/></div>
       <RankingTable/>
     </main>
   </div>

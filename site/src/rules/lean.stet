@@ -57,6 +57,14 @@ pub fn history(network: Network, span: Span) -> List<Lean> {
   List.filled_by(shared_count(lower, upper), instant => lean_between(lower, upper, instant))
 }
 
+pub fn lean_at(network: Network, span: Span, instant: Instant) -> Lean? {
+  claim result == history(network, span).get(instant)
+
+  lower = network.below(span)
+  upper = network.above(span)
+  if instant < shared_count(lower, upper) { lean_between(lower, upper, instant) } else { none }
+}
+
 // The most that a span was seen to lean.
 pub data Reading {
   key span: Span,

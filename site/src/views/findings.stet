@@ -4,6 +4,7 @@ import ../rules/ranking { Standing, spans_that_are }
 import ../rules/tower { span_name }
 import ../rules/wording { lean_text }
 import ../state/drill
+import ../state/replay
 
 pub view Findings() {
   live over = spans_that_are(:over, drill.readings, drill.limit)
@@ -37,7 +38,9 @@ view Spans(standing: Standing, readings: [Reading]) {
   <div class="spans standing-{standing.name}" role="group" aria-label={standing.label}>
     <strong>{standing.label}</strong>
     for reading in readings {
-      <span class="span"><b>{span_name(reading.span)}</b>" {lean_text(reading)}"</span>
+      <button class="plain span" on.click={replay.show_peak(reading.span)}>
+        <b>{span_name(reading.span)}</b>" {lean_text(reading)}"
+      </button>
     }
   </div>
 }

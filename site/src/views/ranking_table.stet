@@ -5,6 +5,7 @@ import ../rules/ranking { Standing, place_of, standing }
 import ../rules/tower { Span, floor_name, occupant, span_name }
 import ../rules/wording { basis_text, lean_text, time_text }
 import ../state/drill
+import ../state/replay
 
 data Line {
   span: Span,
@@ -33,6 +34,11 @@ fn line_for(reading: Reading) -> Line {
   }
 }
 
+fn show(span: Span) {
+  replay.show_peak(span)
+  Window.scroll_into_view("sketch")
+}
+
 pub view RankingTable() {
   live columns = [
     column("place", "Rank"),
@@ -57,7 +63,7 @@ pub view RankingTable() {
     <data_table.Table table={@table} label="Spans, ranked by lean" cards={false}>
       view cell(line, field) {
         match field {
-          "span" => <b>{span_name(line.span)}</b>
+          "span" => <button class="link" on.click={show(line.span)}>{span_name(line.span)}</button>
           "lean" => <b>{line.lean}</b>
           "standing" => <span class="standing standing-{line.standing.name}">
             {line.standing.label}

@@ -9,3 +9,7 @@ pub fn enter(tab: BrowserTab, field: Str, text: Str) {
 pub fn enter_limit(tab: BrowserTab, text: Str) { enter(tab, "Lean limit: 1 in", text) }
 
 pub fn texts(tab: BrowserTab, selector: Str) -> List<Text> { tab.texts(css(selector)) }
+
+pub fn number(tab: BrowserTab, selector: Str, attribute: Str) -> F64 {
+  tab.attribute(css(selector), attribute)?.to_float() else panic("that isn't a number")
+}
