@@ -1,0 +1,49 @@
+// Turns samples into an SVG path, in a box that's 10,000 wide and runs from -1,000 to 1,000.
+import ./viewport { Viewport }
+
+pub const view_box = "0 -1000 10000 2000"
+const most_buckets = 600
+
+pub fn x(viewport: Viewport, instant: Int) -> Int {
+  (viewport.fraction(instant) * 10_000.0).round().to_int_clamped()
+}
+
+pub fn y(value: F64, full_scale: F64) -> Int {
+  (-1000.0 * value / full_scale).round().to_int_clamped()
+}
+
+// When there are more samples than pixels, each bucket keeps its lowest and its highest, so that
+// zooming out never hides a peak.
+pub fn path(samples: [F64], full_scale: F64, viewport: Viewport) -> Text {
+  first = max(viewport.instant_at(0.0) - 1, 0)
+  end = min(viewport.instant_at(1.0) + 2, samples.size)
+  bucket = max((end - first) / most_buckets, 1)
+
+  var points = List<Text>()
+  for from in first..end by bucket {
+    for i in extremes(samples, from, min(from + bucket, end)) {
+      points.push("{x(viewport, i)},{y(samples[i], full_scale)}")
+    }
+  }
+
+  if points.is_empty() { "" } else { "M{points.join(" ")}" }
+}
+
+fn extremes(samples: [F64], from: Int, end: Int) -> List<Int> {
+  var lowest = from, highest = from
+  for i in from..end {
+    if samples[i] < samples[lowest] { lowest = i }
+    if samples[i] > samples[highest] { highest = i }
+  }
+
+  if lowest == highest { [lowest] } else { [min(lowest, highest), max(lowest, highest)] }
+}
+
+expect path([0.0, 1.0, -2.0], 2.0, Viewport(0, 2000)) == "M0,0 100,-500 200,1000"
+expect path([0.0, 1.0, -2.0], 2.0, Viewport(9000, 2000)) == ""
+
+test "a spike of one sample still shows when the whole record does" {
+  var samples = List.filled(6000, 0.0)
+  samples[3003] = 1.0
+  expect path(samples, 1.0, Viewport.whole()).contains(" 5005,-1000 ")
+}
