@@ -3,13 +3,14 @@ import ./views/findings { Findings }
 import ./views/masthead { Masthead }
 import ./views/ranking_table { RankingTable }
 import ./views/sketch { Sketch }
+import ./views/traces { Traces }
 
 view Page() {
   <div>
     <Masthead/>
     <main>
       <Findings/>
-      <div class="workbench"><Sketch/></div>
+      <div class="workbench"><Sketch/><Traces/></div>
       <RankingTable/>
     </main>
   </div>

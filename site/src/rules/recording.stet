@@ -38,6 +38,10 @@ pub fn Recording.is_saturated(self) -> Bool {
   @movement.size < sample_count
 }
 
+pub fn Recording.saturated_instants(self) -> List<Int> {
+  List.filled_by(sample_count, i => i).filter(i => @shaking[i].abs() >= @range)
+}
+
 pub data PeakShaking { milligal: Int, at: Instant, is_lower_bound: Bool }
 
 // The hardest shaking from one instant to another, including both.

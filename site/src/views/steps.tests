@@ -13,3 +13,16 @@ pub fn texts(tab: BrowserTab, selector: Str) -> List<Text> { tab.texts(css(selec
 pub fn number(tab: BrowserTab, selector: Str, attribute: Str) -> F64 {
   tab.attribute(css(selector), attribute)?.to_float() else panic("that isn't a number")
 }
+
+pub fn pixels_across(tab: BrowserTab, fraction: F64) -> F64 {
+  fraction * tab.bounding_box(css("#scrubber")).width
+}
+
+pub fn point_across(tab: BrowserTab, fraction: F64) {
+  tab.point_at(css("#scrubber"), pixels_across(tab, fraction), 100.0)
+}
+
+// The time of the playhead or a cursor.
+pub fn seconds_at(tab: BrowserTab, label: Str) -> F64 {
+  number(tab, "[aria-label='{label}']", "aria-valuenow") / 50.0
+}

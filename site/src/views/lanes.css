@@ -1,0 +1,19 @@
+.lane { display: grid; grid-template-columns: var(--name-width) minmax(0, 1fr) var(--figure-width); flex: 1 0 26px; font-size: 12px }
+.lane.tall { flex: 1.5 0 60px; margin-top: 6px; padding-top: 4px; border-top: 1px solid var(--rule) }
+.name, .figure { display: grid; align-content: center; line-height: 1.3; white-space: nowrap }
+.figure { text-align: right }
+.figure.bound { color: var(--saturated); font-weight: 700 }
+small { color: var(--muted-foreground); font-size: 11px; font-weight: 400 }
+.limit-label { color: var(--over) }
+.paper { position: relative }
+svg { position: absolute; inset: 1px 0; width: 100%; height: calc(100% - 2px) }
+path { fill: none; vector-effect: non-scaling-stroke }
+.ink { stroke: var(--ink); stroke-linejoin: round }
+.clipped { stroke: #e5a11c; stroke-width: 3; opacity: .7 }
+.limit { stroke: var(--over); stroke-dasharray: 4 3 }
+.unknown {
+  position: absolute; inset: 2px 0; display: grid; place-content: center; overflow: hidden;
+  background: repeating-linear-gradient(135deg, #e5a11c30 0 3px, transparent 3px 7px);
+  color: var(--saturated); font-size: 11px; white-space: nowrap;
+}
+.unknown span { padding: 0 6px; background: var(--sheet) }

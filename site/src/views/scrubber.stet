@@ -1,0 +1,66 @@
+// The surface that lies over the traces, with the time axis and the playhead.
+import extra/gestures { Motion }
+import ../rules/sampling { last_instant, per_second }
+import ../rules/wording { time_text }
+import ../state/replay
+
+var pointers = gestures.Pointers()
+
+fn percent(instant: Int) -> F64 { 100.0 * replay.viewport.fraction(instant) }
+
+fn scrub_to(fraction: F64) { replay.seek(replay.viewport.instant_at(fraction)) }
+
+fn press(event: PointerEvent) {
+  if event.button != 0 { return }
+  @pointers.press(event)
+
+  // A finger may be about to scroll or pinch.
+  if not event.touch { scrub_to(event.x / event.width) }
+}
+
+fn drag(event: PointerEvent) {
+  motion = @pointers.move(event) else return
+  scrub_to(motion.x / event.width)
+}
+
+// How many samples a key moves a marker by.
+fn step_for(event: KeyEvent) -> Int? {
+  if event.alt or event.ctrl or event.meta { return none }
+  size = if event.shift { per_second } else { 1 }
+  match event.key {
+    "ArrowLeft" | "ArrowDown" => -size
+    "ArrowRight" | "ArrowUp" => size
+    "Home" => -last_instant
+    "End" => last_instant
+    else => none
+  }
+}
+
+pub view Scrubber() {
+  <div class="overlay">
+    for second in replay.viewport.ticks() {
+      <div class="tick" style.left="{percent(second * per_second)}%"><span>"{second} s"</span></div>
+    }
+    <div
+      id="scrubber"
+      role="slider"
+      tabindex="0"
+      aria-label="Time"
+      aria-valuemin="0"
+      aria-valuemax={last_instant}
+      aria-valuenow={replay.now}
+      aria-valuetext={time_text(replay.now)}
+      on.pointerdown={press(event)}
+      on.pointermove={drag(event)}
+      on.pointerup={if @pointers.lift(event) { scrub_to(event.x / event.width) }}
+      on.pointercancel={@pointers.cancel(event)}
+      on.keydown={
+        replay.seek(replay.now + (step_for(event) else return))
+        event.prevent_default()
+      }
+    ></div>
+    if replay.viewport.shows(replay.now) {
+      <div class="playhead" style.left="{percent(replay.now)}%"></div>
+    }
+  </div>
+}

@@ -1,0 +1,33 @@
+// The panel of traces, which all share one time axis.
+import widgets/tabs
+import ../rules/trace { Stage }
+import ../rules/wording { amount_text }
+import ../state/replay
+import ./lanes { LeanLane, SensorLanes }
+import ./scrubber { Scrubber }
+
+pub view Traces() {
+  <section class="panel traces" aria-label="Traces">
+    <header>
+      <tabs.Tabs
+        id="stages"
+        aria-label="Stage"
+        items={Stage.all}
+        selected={replay.stage}
+        on.select={replay.set_stage(value)}
+      >
+        view label(stage) { {stage.title} }
+      </tabs.Tabs>
+    </header>
+    <tabs.Panel id="stages" class="stage">
+      <p class="note scale">
+        "{replay.stage.summary} Each trace spans ±{amount_text(lanes.full_scale)} {replay.stage.unit}."
+      </p>
+      <div class="lanes">
+        <SensorLanes/>
+        <LeanLane/>
+        <Scrubber/>
+      </div>
+    </tabs.Panel>
+  </section>
+}
