@@ -20,7 +20,25 @@ fn press(event: PointerEvent) {
 
 fn drag(event: PointerEvent) {
   motion = @pointers.move(event) else return
-  scrub_to(motion.x / event.width)
+  if motion.pointer_count == 1 and not event.shift {
+    scrub_to(motion.x / event.width)
+  } else {
+    pan_and_zoom(motion, event.width)
+  }
+}
+
+// A plain turn of the wheel is left to scroll the page.
+fn turn_wheel(event: PointerEvent) {
+  motion = gestures.wheel(event)
+  if motion.scale == 1.0 and motion.dx.abs() <= motion.dy.abs() { return }
+  event.prevent_default()
+  pan_and_zoom(motion, event.width)
+}
+
+// Zooming comes first, since the whole record has no room to pan.
+fn pan_and_zoom(motion: Motion, width: F64) {
+  zoomed = replay.viewport.zoomed(motion.scale, (motion.x - motion.dx) / width)
+  replay.set_viewport(zoomed.panned(-motion.dx / width))
 }
 
 // How many samples a key moves a marker by.
@@ -54,6 +72,7 @@ pub view Scrubber() {
       on.pointermove={drag(event)}
       on.pointerup={if @pointers.lift(event) { scrub_to(event.x / event.width) }}
       on.pointercancel={@pointers.cancel(event)}
+      on.wheel={turn_wheel(event)}
       on.keydown={
         replay.seek(replay.now + (step_for(event) else return))
         event.prevent_default()

@@ -1,5 +1,5 @@
 import test_tabs { css, open_tab }
-import ./steps { point_across, seconds_at, texts }
+import ./steps { pixels_across, point_across, seconds_at, texts }
 
 with test_tabs
 
@@ -27,4 +27,26 @@ test "the keys step through time, and stop at its ends" {
     tab.press_in(css("#scrubber"), key)
     expect texts(tab, ".sketch h2") == ["The tower at {time} s"]
   }
+}
+
+test "a pinch zooms without moving the time, and a tap works after it's interrupted" {
+  tab = open_tab("/")
+  surface = css("#scrubber")
+  tab.finger_down(surface, pixels_across(tab, 0.4), 100.0)
+  tab.finger_down(surface, pixels_across(tab, 0.6), 100.0, finger: 2)
+  tab.finger_move(surface, pixels_across(tab, 0.8), 100.0, finger: 2)
+  tab.cancel_touch()
+  expect texts(tab, ".tick") == ["30 s", "40 s", "50 s", "60 s", "70 s", "80 s"]
+  expect seconds_at(tab, "Time") == 32.5
+  tab.tap(surface)
+  expect seconds_at(tab, "Time").is_near(54.0, pixel)
+}
+
+test "the wheel pans sideways, and otherwise leaves the traces alone" {
+  tab = open_tab("/")
+  tab.type("Last second", "20")
+  tab.scroll_by(css("#scrubber"), 0.0, 50.0)
+  expect tab.value("First second") == "0"
+  tab.scroll_by(css("#scrubber"), pixels_across(tab, 0.52), 0.0)
+  expect tab.value("First second") == "10"
 }

@@ -5,10 +5,12 @@ import ../rules/wording { amount_text }
 import ../state/replay
 import ./lanes { LeanLane, SensorLanes }
 import ./scrubber { Scrubber }
+import ./transport { PlayButtons, ZoomControls }
 
 pub view Traces() {
   <section class="panel traces" aria-label="Traces">
     <header>
+      <PlayButtons/>
       <tabs.Tabs
         id="stages"
         aria-label="Stage"
@@ -18,6 +20,7 @@ pub view Traces() {
       >
         view label(stage) { {stage.title} }
       </tabs.Tabs>
+      <ZoomControls/>
     </header>
     <tabs.Panel id="stages" class="stage">
       <p class="note scale">

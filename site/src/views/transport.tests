@@ -1,0 +1,49 @@
+import test_tabs { css, open_tab, wait }
+import ./steps { seconds_at, texts }
+
+with test_tabs
+
+test "the record plays in real time, until it's paused or scrubbed" {
+  tab = open_tab("/")
+  tab.click("From the first tremor")
+  wait(2s)
+  tab.click("Pause")
+  wait(1s)
+  expect seconds_at(tab, "Time").is_near(22.0, 0.07)
+  tab.click("Play")
+  tab.press_in(css("#scrubber"), "home")
+  wait(1s)
+  expect seconds_at(tab, "Time") == 0.0
+}
+
+test "playing stops at the end, and then starts over at the first tremor" {
+  tab = open_tab("/")
+  tab.press_in(css("#scrubber"), "end")
+  tab.press("left")
+  tab.click("Play")
+  wait(1s)
+  expect seconds_at(tab, "Time") == 119.98
+  tab.click("Play")
+  expect seconds_at(tab, "Time") == 20.0
+}
+
+test "the buttons zoom about the playhead, which the traces then follow" {
+  tab = open_tab("/")
+  expect tab.is_disabled("Zoom out")
+  for _ in 0..6 { tab.click("Zoom in") }
+  expect tab.is_disabled("Zoom in") and texts(tab, ".tick") == ["32 s", "33 s"]
+  expect (tab.value("First second"), tab.value("Last second")) == ("31", "34")
+  tab.click("Play")
+  wait(2s)
+  expect texts(tab, ".tick") == ["34 s", "35 s"]
+}
+
+test "the slider chooses the seconds in sight, until another drill begins" {
+  tab = open_tab("/")
+  tab.type("First second", "20")
+  tab.type("Last second", "40")
+  expect texts(tab, ".tick") == ["20 s", "25 s", "30 s", "35 s", "40 s"]
+  tab.click("Play")
+  tab.click("Nankai Trough")
+  expect tab.is_disabled("Zoom out") and tab.is_visible("Play")
+}
