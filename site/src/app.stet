@@ -1,4 +1,5 @@
 // How the Building Swayed: a drill in deciding which floors to inspect first after an earthquake.
+import widgets/toasts
 import ./views/findings { Findings }
 import ./views/masthead { Masthead }
 import ./views/ranking_table { RankingTable }
@@ -13,5 +14,6 @@ view Page() {
       <div class="workbench"><Sketch/><Traces/></div>
       <RankingTable/>
     </main>
+    <toasts.ToastList/>
   </div>
 }

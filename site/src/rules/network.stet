@@ -1,5 +1,6 @@
 // The tower's sensors. The basement and the roof always have one, so every span lies between two.
 import ./recording { Recording }
+import ./sampling { Instant }
 import ./tower { Floor, Span, basement, roof }
 
 pub type Network { pub readonly recordings: List<Recording> }
@@ -38,3 +39,8 @@ pub fn Network.position_below(self, span: Span) -> Size {
 pub fn Network.below(self, span: Span) -> read Recording { @recordings[@position_below(span)] }
 
 pub fn Network.above(self, span: Span) -> read Recording { @recordings[@position_below(span) + 1] }
+
+pub fn Network.hardest_shaken(self, from: Instant, to: Instant) -> Recording {
+  @recordings.max_by(recording => recording.peak_shaking(from, to).milligal)
+    else panic("a network has sensors")
+}

@@ -17,6 +17,12 @@ pub fn Viewport.new(from_ms: Int, width_ms: Int) -> Viewport {
 
 pub fn Viewport.whole() -> Viewport { Viewport(0, record_ms) }
 
+// Shows two instants, with twice their distance to spare on each side.
+pub fn Viewport.around(first: Int, second: Int) -> Viewport {
+  distance = second - first
+  Viewport((first - 2 * distance) * sample_ms, 5 * distance * sample_ms)
+}
+
 // Where an instant is drawn, from 0 at the left edge to 1 at the right.
 pub fn Viewport.fraction(self, instant: Int) -> F64 {
   F64(instant * sample_ms - @from_ms) / F64(@width_ms)

@@ -2,10 +2,11 @@
 import ../rules/lean { history, read_span }
 import ../rules/plot
 import ../rules/recording { Recording }
-import ../rules/sampling { last_instant, sample_count }
+import ../rules/sampling { sample_count }
 import ../rules/tower { floor_name, span_name }
 import ../rules/trace
 import ../rules/wording { lean_text, shaking_text }
+import ../state/cursors
 import ../state/drill
 import ../state/replay
 
@@ -19,7 +20,7 @@ pub view SensorLanes() {
 }
 
 view SensorLane(recording: Recording, samples: [F64]) {
-  live peak = recording.peak_shaking(0, last_instant)
+  live peak = recording.peak_shaking(cursors.from, cursors.to)
   live clipped = recording.saturated_instants()
 
   <div class="lane sensor-lane" data-floor={recording.floor}>

@@ -3,10 +3,11 @@ import extra/gestures { Motion }
 import ../rules/sampling { last_instant, per_second }
 import ../rules/wording { time_text }
 import ../state/replay
+import ./measure { Cursors }
 
 var pointers = gestures.Pointers()
 
-fn percent(instant: Int) -> F64 { 100.0 * replay.viewport.fraction(instant) }
+pub fn percent(instant: Int) -> F64 { 100.0 * replay.viewport.fraction(instant) }
 
 fn scrub_to(fraction: F64) { replay.seek(replay.viewport.instant_at(fraction)) }
 
@@ -42,7 +43,7 @@ fn pan_and_zoom(motion: Motion, width: F64) {
 }
 
 // How many samples a key moves a marker by.
-fn step_for(event: KeyEvent) -> Int? {
+pub fn step_for(event: KeyEvent) -> Int? {
   if event.alt or event.ctrl or event.meta { return none }
   size = if event.shift { per_second } else { 1 }
   match event.key {
@@ -78,6 +79,7 @@ pub view Scrubber() {
         event.prevent_default()
       }
     ></div>
+    <Cursors/>
     if replay.viewport.shows(replay.now) {
       <div class="playhead" style.left="{percent(replay.now)}%"></div>
     }

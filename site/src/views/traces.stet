@@ -4,6 +4,7 @@ import ../rules/trace { Stage }
 import ../rules/wording { amount_text }
 import ../state/replay
 import ./lanes { LeanLane, SensorLanes }
+import ./measure { Measurements }
 import ./scrubber { Scrubber }
 import ./transport { PlayButtons, ZoomControls }
 
@@ -27,10 +28,12 @@ pub view Traces() {
         "{replay.stage.summary} Each trace spans ±{amount_text(lanes.full_scale)} {replay.stage.unit}."
       </p>
       <div class="lanes">
+        <small class="figures">"Peak, A–B"</small>
         <SensorLanes/>
         <LeanLane/>
         <Scrubber/>
       </div>
     </tabs.Panel>
+    <Measurements/>
   </section>
 }

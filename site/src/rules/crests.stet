@@ -1,0 +1,36 @@
+// Finds one sway in a trace, for the cursors to measure.
+import ./sampling { per_second }
+
+// A crest is the highest sample for this far on each side. That's over half of the tower's period,
+// so a ripple in a trough isn't one, and under a whole period, so each sway has one.
+const reach = per_second * 3 / 2
+
+// The two neighboring crests whose middle is nearest to a position.
+pub fn one_sway(samples: [F64], near: Int) -> (Int, Int)? {
+  var crests = List<Int>()
+  for i in reach..samples.size - reach {
+    if is_crest(samples, i) { crests.push(i) }
+  }
+
+  var sways = List<(Int, Int)>()
+  for i in 1..crests.size { sways.push((crests[i - 1], crests[i])) }
+  sways.min_by(sway => (sway.0 + sway.1 - 2 * near).abs())
+}
+
+fn is_crest(samples: [F64], at: Int) -> Bool {
+  samples[at - reach..at].all(sample => sample < samples[at])
+    and samples[at..at + reach].all(sample => sample <= samples[at])
+}
+
+test "a sway runs from crest to crest, and ripples don't count" {
+  rippled = List.filled_by(1000, i => {
+    phase = (3.6 * F64(i)).to_radians()
+    phase.cos() + 0.3 * (4.0 * phase).cos()
+  })
+
+  expect one_sway(rippled, 410) == some((400, 500))
+  expect one_sway(rippled, 5000) == some((800, 900))
+}
+
+expect one_sway([], 0) is none
+expect one_sway(List.filled(1000, 0.0), 500) is none

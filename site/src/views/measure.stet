@@ -1,0 +1,97 @@
+// The cursors' handles, and what they measure.
+import icons { Icon }
+import page
+import widgets/toasts
+import ../rules/tower { floor_name, span_name }
+import ../rules/wording { shaking_text, time_text }
+import ../rules/sampling { last_instant }
+import ../state/cursors { Cursor }
+import ../state/drill
+import ../state/replay
+import ./scrubber { percent, step_for }
+
+pub view Cursors() {
+  <div
+    class="between"
+    style.left="{percent(cursors.from).clamp(0.0, 100.0)}%"
+    style.right="{100.0 - percent(cursors.to).clamp(0.0, 100.0)}%"
+  ></div>
+  for cursor in Cursor.all { <Handle cursor={cursor}/> }
+}
+
+// A cursor that's out of sight keeps its handle at the edge, from where it can be dragged back.
+view Handle(cursor: Cursor) {
+  // How far the pointer is from the cursor's line, while it holds the handle.
+  var grip: F64? = none
+  live instant = cursors.place(cursor)
+  live is_first = if cursor == :a { @instant == cursors.from } else { @instant < cursors.to }
+
+  fn drag(event: PointerEvent) {
+    offset = @grip else return
+    area = page.rect("#scrubber") else return
+    cursors.move(
+      cursor,
+      replay.viewport.instant_at((event.client_x - offset - area.x) / area.width),
+    )
+  }
+
+  fn step(event: KeyEvent) {
+    cursors.move(cursor, @instant + (step_for(event) else return))
+    replay.set_viewport(replay.viewport.revealing(cursors.place(cursor)))
+    event.prevent_default()
+  }
+
+  <div
+    class="cursor"
+    class.first={@is_first}
+    class.away={not replay.viewport.shows(@instant)}
+    style.left="{percent(@instant).clamp(0.0, 100.0)}%"
+  >
+    <div
+      class="handle"
+      role="slider"
+      tabindex="0"
+      aria-label="Cursor {cursor.letter}"
+      aria-valuemin="0"
+      aria-valuemax={last_instant}
+      aria-valuenow={@instant}
+      aria-valuetext={time_text(@instant)}
+      on.pointerdown={
+        if event.button == 0 {
+          @grip = if @is_first { event.x - event.width } else { event.x }
+        }
+      }
+      on.pointermove={drag(event)}
+      on.pointerup={@grip = none}
+      on.pointercancel={@grip = none}
+      on.keydown={step(event)}
+    >
+      {cursor.letter}
+    </div>
+  </div>
+}
+
+fn time_one_sway() {
+  if not cursors.fit_to_one_sway() {
+    toasts.show("{span_name(replay.span)} has no whole sway on record. Choose another span.")
+  }
+}
+
+pub view Measurements() {
+  live hardest = drill.network.hardest_shaken(cursors.from, cursors.to)
+
+  <div class="measurements">
+    <dl>
+      <div><dt>"A to B"</dt><dd>{time_text(cursors.to - cursors.from)}</dd></div>
+      <div>
+        <dt>"Peak shaking between them"</dt>
+        <dd>
+          "{shaking_text(@hardest.peak_shaking(cursors.from, cursors.to))} ({floor_name(@hardest.floor)})"
+        </dd>
+      </div>
+    </dl>
+    <button class="small" on.click={time_one_sway()}>
+      <Icon name={icons.ruler}/>"Time one sway"
+    </button>
+  </div>
+}

@@ -1,0 +1,37 @@
+import test_tabs { css, open_tab }
+import ./steps { pixels_across, point_across, seconds_at, texts }
+
+with test_tabs
+
+test "a peak is a lower bound only while a saturated sample is between the cursors" {
+  tab = open_tab("/")
+  expect texts(tab, ".measurements dd") == ["60.00 s", "≥ 500 gal (Roof)"]
+
+  // This takes B past A, to cover the quiet start, where the ground's hum is under 0.2 gal.
+  tab.press_in("Cursor B", "home")
+  expect texts(tab, ".measurements dd")[0] == "20.00 s"
+  expect not tab.has_text(css(".measurements"), "≥")
+  expect texts(tab, ".sensor-lane .figure").all(figure => figure.starts_with("0."))
+}
+
+test "a cursor follows a drag, and leaves the playhead alone" {
+  tab = open_tab("/")
+  tab.point_at("Cursor B", 10.0, 10.0)
+  tab.pointer_down()
+  tab.point_at(css("#scrubber"), pixels_across(tab, 0.25) + 10.0, 50.0)
+  tab.pointer_up()
+  point_across(tab, 0.9)
+  tab.hover("Cursor B")
+  expect seconds_at(tab, "Cursor B").is_near(30.0, 0.2) and seconds_at(tab, "Time") == 32.5
+}
+
+// The cracked tower's period is 2.344 s, and the cursors stand on samples that are 0.02 s apart.
+test "one sway of the ringing tower takes its natural period" {
+  tab = open_tab("/")
+  for _ in 0..25 { tab.press_in(css("#scrubber"), "shift+right") }
+  tab.click("Time one sway")
+  expect texts(tab, ".measurements dd")[0] == "2.36 s"
+  expect seconds_at(tab, "Cursor A") <= 57.5 <= seconds_at(tab, "Cursor B")
+  tab.click("Off Ibaraki")
+  expect texts(tab, ".measurements dd")[0] == "60.00 s"
+}
