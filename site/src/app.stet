@@ -3,6 +3,7 @@ import widgets/toasts
 import ./views/findings { Findings }
 import ./views/masthead { Masthead }
 import ./views/ranking_table { RankingTable }
+import ./views/rhythm_card { RhythmCard }
 import ./views/sketch { Sketch }
 import ./views/traces { Traces }
 
@@ -10,7 +11,7 @@ view Page() {
   <div>
     <Masthead/>
     <main>
-      <Findings/>
+      <div class="summary"><Findings/><RhythmCard/></div>
       <div class="workbench"><Sketch/><Traces/></div>
       <RankingTable/>
     </main>

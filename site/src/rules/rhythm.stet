@@ -45,6 +45,11 @@ pub fn track(ground: Recording, top: Recording) -> List<Beat> {
   beats
 }
 
+pub fn period_at(beats: [Beat], instant: Instant) -> F64? {
+  nearest = try beats.first_where(beat => (beat.at - instant).abs() <= per_second / 2)
+  nearest.period
+}
+
 fn is_spoiled(recording: Recording, from: Instant, to: Instant) -> Bool {
   recording.peak_shaking(from - settling_count, to + 1).is_lower_bound
 }

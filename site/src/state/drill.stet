@@ -4,7 +4,8 @@ import ../drill/sensors
 import ../drill/structure { respond }
 import ../rules/lean { Limit }
 import ../rules/ranking { rank }
-import ../rules/tower { Floor }
+import ../rules/rhythm
+import ../rules/tower { Floor, basement, roof }
 
 pub type DrillNumber = Int where 1 <= it <= 9999, "Enter a drill number from 1 to 9999."
 
@@ -17,6 +18,8 @@ pub var range_gal = sensors.usual_range_gal
 pub live truth = respond(ground_shaking(@kind, @number), @number)
 pub live network = sensors.record(@truth, @sensor_floors, @range_gal, @number)
 pub live readings = rank(@network)
+pub live beats = rhythm.track(@network.below(basement), @network.above(roof - 1))
+pub live rhythm_change = rhythm.compare(@beats)
 
 pub fn set_kind(chosen: Quake) { @kind = chosen }
 

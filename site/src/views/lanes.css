@@ -11,6 +11,8 @@ path { fill: none; vector-effect: non-scaling-stroke }
 .ink { stroke: var(--ink); stroke-linejoin: round }
 .clipped { stroke: #e5a11c; stroke-width: 3; opacity: .7 }
 .limit { stroke: var(--over); stroke-dasharray: 4 3 }
+.before { stroke: var(--faint-ink); stroke-dasharray: 4 3 }
+.beats { stroke: var(--ink); stroke-width: 4; stroke-linecap: round }
 .unknown {
   position: absolute; inset: 2px 0; display: grid; place-content: center; overflow: hidden;
   background: repeating-linear-gradient(135deg, #e5a11c30 0 3px, transparent 3px 7px);

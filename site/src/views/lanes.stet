@@ -2,10 +2,11 @@
 import ../rules/lean { history, read_span }
 import ../rules/plot
 import ../rules/recording { Recording }
+import ../rules/rhythm { period_at }
 import ../rules/sampling { sample_count }
 import ../rules/tower { floor_name, span_name }
 import ../rules/trace
-import ../rules/wording { lean_text, shaking_text }
+import ../rules/wording { lean_text, shaking_text, time_text }
 import ../state/cursors
 import ../state/drill
 import ../state/replay
@@ -61,6 +62,39 @@ pub view LeanLane() {
     </div>
     <span class="figure" class.bound={@reading.is_lower_bound}>
       <b>{lean_text(@reading)}</b><small class="limit-label">"Limit 1/{drill.limit}"</small>
+    </span>
+  </div>
+}
+
+pub view RhythmLane() {
+  live periods = drill.beats.filter_map(beat => beat.period)
+  live shortest = @periods.min() else 0.0
+  live longest = @periods.max() else 0.0
+  live current = period_at(drill.beats, replay.now)
+
+  // The scale has a least size, so that noise doesn't look like a change.
+  fn y(period: F64) -> Int {
+    plot.y(period - (@shortest + @longest) / 2.0, max(0.65 * (@longest - @shortest), 0.2))
+  }
+
+  live dots =
+    drill.beats.filter_map(beat => "M{plot.x(replay.viewport, beat.at)},{y(try beat.period)} v1")
+
+  <div class="lane tall rhythm-lane">
+    <span class="name"><b>"Rhythm"</b><small>"One sway"</small></span>
+    <div class="paper">
+      <svg viewBox={plot.view_box} preserveAspectRatio="none" aria-hidden="true">
+        if drill.rhythm_change is some(found) {
+          <path class="before" d="M0,{y(found.before)} H10000"/>
+        }
+        <path class="beats" d={@dots.join("")}/>
+      </svg>
+    </div>
+    <span class="figure">
+      <b>
+        if @current is some(period) { "{period.to_fixed(2)} s" } else { "Unclear" }
+      </b>
+      <small>"at {time_text(replay.now)}"</small>
     </span>
   </div>
 }

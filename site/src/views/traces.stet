@@ -3,7 +3,7 @@ import widgets/tabs
 import ../rules/trace { Stage }
 import ../rules/wording { amount_text }
 import ../state/replay
-import ./lanes { LeanLane, SensorLanes }
+import ./lanes { LeanLane, RhythmLane, SensorLanes }
 import ./measure { Measurements }
 import ./scrubber { Scrubber }
 import ./transport { PlayButtons, ZoomControls }
@@ -31,6 +31,7 @@ pub view Traces() {
         <small class="figures">"Peak, A–B"</small>
         <SensorLanes/>
         <LeanLane/>
+        <RhythmLane/>
         <Scrubber/>
       </div>
     </tabs.Panel>
