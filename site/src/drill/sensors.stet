@@ -6,6 +6,8 @@ import ../rules/tower { Floor, basement, roof }
 import ./noise
 import ./structure { Response }
 
+pub const every_floor: List<Floor> = List.filled_by(roof + 1, floor => floor)
+pub const ranges_gal = [250, 500, 1000, 2000]
 pub const usual_floors: List<Floor> = [1, 2, 6, 11, 12, 15, 19]
 pub const usual_range_gal = 500
 

@@ -3,8 +3,6 @@ import ../rules/lean { read_span }
 import ./quake { Quake, ground_shaking }
 import ./structure { respond }
 
-const every_floor: List<Floor> = List.filled_by(roof + 1, floor => floor)
-
 test "a number repeats its quake, and another gives a different one" {
   expect ground_shaking(:beneath, 7) == ground_shaking(:beneath, 7)
   expect ground_shaking(:beneath, 7) != ground_shaking(:beneath, 8)

@@ -26,3 +26,20 @@ pub fn set_kind(chosen: Quake) { @kind = chosen }
 pub fn set_number(chosen: DrillNumber) { @number = chosen }
 
 pub fn set_limit(entered: Limit) { @limit = entered }
+
+pub fn set_range(gal: Int) { @range_gal = gal }
+
+pub fn toggle_sensor(floor: Floor) {
+  if @sensor_floors.has(floor) {
+    @sensor_floors.retain(other => other != floor)
+  } else {
+    @sensor_floors.push(floor)
+  }
+}
+
+pub fn fit_every_floor() { @sensor_floors = sensors.every_floor }
+
+pub fn restore_sensors() {
+  @sensor_floors = sensors.usual_floors
+  @range_gal = sensors.usual_range_gal
+}

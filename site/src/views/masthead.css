@@ -8,4 +8,4 @@ p { margin: 0; color: #b9c6df; font-size: 13px }
 .segmented { background: #0e1b34 }
 .segmented button { color: #cdd7ea }
 .segmented button[aria-pressed="true"] { background: #f6f1e4; color: #16284a }
-input { background: #0e1b34 }
+input, .row > button { background: #0e1b34 }

@@ -1,7 +1,11 @@
+import icons { Icon }
 import ../drill/quake { Quake }
 import ../state/drill
+import ./sensor_dialog { SensorDialog }
 
 pub view Masthead() {
+  var shows_sensors = false
+
   <header class="masthead dark">
     <hgroup>
       <h1>"How the Building Swayed"</h1>
@@ -25,6 +29,8 @@ pub view Masthead() {
           on.change={drill.set_number(value)}
         />
       </label>
+      <button on.click={@shows_sensors = true}><Icon name={icons.activity}/>"Sensors"</button>
     </div>
   </header>
+  if @shows_sensors { <SensorDialog on.close={@shows_sensors = false}/> }
 }

@@ -1,0 +1,42 @@
+import test_tabs { open_tab }
+import ./steps { texts }
+
+with test_tabs
+
+test "a span is measured only once both of its floors have sensors" {
+  tab = open_tab("/")
+  tab.click("Sensors")
+  expect tab.is_disabled("B1") and tab.is_disabled("Roof")
+  tab.click("4F")
+  expect texts(tab, ".peak[data-span='4']")[0].ends_with("est.")
+  tab.click("5F")
+
+  // In the simulation, this span truly leans by 1/200.
+  expect texts(tab, ".peak[data-span='4']") == ["1/203"]
+  tab.click("4F")
+  tab.click("5F")
+  expect texts(tab, ".peak[data-span='4']") == ["1/187 est."]
+}
+
+test "enough good sensors leave no estimates or lower bounds, and the usual ones can be restored" {
+  tab = open_tab("/")
+  tab.click("Sensors")
+  tab.click("Every floor")
+  tab.type("They saturate at", "±1000 gal")
+  expect texts(tab, "dialog p[role=status]")
+    == ["21 spans measured, 0 estimated. 0 sensors saturated."]
+  expect texts(tab, ".sensor-lane").size == 22
+  expect not texts(tab, ".peak").any(peak => peak.contains("est.") or peak.contains("≥"))
+  tab.click("As installed")
+  expect texts(tab, "dialog p[role=status]")
+    == ["3 spans measured, 18 estimated. 1 sensor saturated."]
+}
+
+test "when every sensor saturates, no span is shown as under the limit" {
+  tab = open_tab("/")
+  tab.click("Sensors")
+  tab.type("They saturate at", "±250 gal")
+  tab.click("Done")
+  expect texts(tab, ".peak").count(peak => peak.starts_with("≥")) == 21
+  expect texts(tab, ".findings .span").size == 21
+}
