@@ -23,6 +23,7 @@ body { background: var(--paper); font-variant-numeric: tabular-nums }
 main { display: grid; grid-template-columns: minmax(0, 1fr); gap: 12px; max-width: 1560px; margin: auto; padding: 12px 20px 40px }
 
 .summary { display: grid; grid-template-columns: minmax(0, 1fr) 390px; gap: 12px }
+.planning { display: grid; grid-template-columns: minmax(0, 1fr) 330px; gap: 12px }
 .workbench { display: grid; grid-template-columns: clamp(380px, 31%, 460px) minmax(0, 1fr); gap: 12px }
 
 .panel { min-width: 0; padding: 12px 16px; border: 1px solid var(--rule); border-radius: 10px; background: var(--sheet) }
@@ -38,7 +39,7 @@ input:invalid { outline: 2px solid var(--over) }
 .standing-not_seen_over { --tone: light-dark(#566988, #93a6c6) }
 
 @media (max-width: 980px) {
-  .summary, .workbench { grid-template-columns: minmax(0, 1fr) }
+  .summary, .workbench, .planning { grid-template-columns: minmax(0, 1fr) }
 }
 
 @media (max-width: 600px) {

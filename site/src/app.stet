@@ -1,5 +1,6 @@
 // How the Building Swayed: a drill in deciding which floors to inspect first after an earthquake.
 import widgets/toasts
+import ./views/debrief { Decision }
 import ./views/findings { Findings }
 import ./views/masthead { Masthead }
 import ./views/ranking_table { RankingTable }
@@ -13,7 +14,7 @@ view Page() {
     <main>
       <div class="summary"><Findings/><RhythmCard/></div>
       <div class="workbench"><Sketch/><Traces/></div>
-      <RankingTable/>
+      <div class="planning"><RankingTable/><Decision/></div>
     </main>
     <toasts.ToastList/>
   </div>

@@ -7,7 +7,9 @@ import ../rules/ranking { rank }
 import ../rules/rhythm
 import ../rules/tower { Floor, basement, roof }
 
-pub type DrillNumber = Int where 1 <= it <= 9999, "Enter a drill number from 1 to 9999."
+const last_number = 9999
+
+pub type DrillNumber = Int where 1 <= it <= last_number, "Enter a drill number from 1 to 9999."
 
 pub var kind = Quake.beneath
 pub var number: DrillNumber = 4
@@ -24,6 +26,8 @@ pub live rhythm_change = rhythm.compare(@beats)
 pub fn set_kind(chosen: Quake) { @kind = chosen }
 
 pub fn set_number(chosen: DrillNumber) { @number = chosen }
+
+pub fn next() { @number = @number % last_number + 1 }
 
 pub fn set_limit(entered: Limit) { @limit = entered }
 

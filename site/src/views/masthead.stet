@@ -6,7 +6,7 @@ import ./sensor_dialog { SensorDialog }
 pub view Masthead() {
   var shows_sensors = false
 
-  <header class="masthead dark">
+  <header class="masthead dark" id="top">
     <hgroup>
       <h1>"How the Building Swayed"</h1>
       <p>"A drill with made-up records. {drill.kind.summary}"</p>

@@ -6,6 +6,7 @@ import ../rules/tower { Span, floor_name, occupant, span_name }
 import ../rules/wording { basis_text, lean_text, time_text }
 import ../state/drill
 import ../state/replay
+import ../state/teams
 
 data Line {
   span: Span,
@@ -41,6 +42,7 @@ fn show(span: Span) {
 
 pub view RankingTable() {
   live columns = [
+    column("team", "Team", sortable: false, has_data: false),
     column("place", "Rank"),
     column("span", "Span"),
     column("occupant", "Used for", sortable: false),
@@ -63,6 +65,7 @@ pub view RankingTable() {
     <data_table.Table table={@table} label="Spans, ranked by lean" cards={false}>
       view cell(line, field) {
         match field {
+          "team" => <TeamBox span={line.span}/>
           "span" => <button class="link" on.click={show(line.span)}>{span_name(line.span)}</button>
           "lean" => <b>{line.lean}</b>
           "standing" => <span class="standing standing-{line.standing.name}">
@@ -73,4 +76,14 @@ pub view RankingTable() {
       }
     </data_table.Table>
   </section>
+}
+
+view TeamBox(span: Span) {
+  <input
+    type="checkbox"
+    aria-label="Send a team to {span_name(span)}"
+    checked={teams.sent.spans.has(span)}
+    disabled={not teams.can_toggle(span)}
+    on.change={teams.toggle(span)}
+  />
 }

@@ -17,5 +17,5 @@ test "each span has a row, which says what its figure rests on" {
 test "sorting by span goes up the tower, and keeps each one's rank" {
   tab = open_tab("/")
   tab.click("Span")
-  expect texts(tab, ".ranking td:first-child")[..3] == ["21", "18", "9"]
+  expect texts(tab, ".ranking td:nth-child(2)")[..3] == ["21", "18", "9"]
 }

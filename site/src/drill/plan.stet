@@ -1,0 +1,30 @@
+// Where the inspection teams go first, and how that compares with what really happened.
+import ../rules/lean { Limit, Reading }
+import ../rules/ranking { spans_that_are }
+import ../rules/tower { Span }
+import ./structure { Response }
+
+pub const team_count = 3
+
+pub type Plan { pub readonly spans: Set<Span> }
+  claim @spans.size <= team_count
+
+pub fn Plan.new() -> Plan { Plan { spans: Set<Span>() } }
+
+pub fn Plan.is_full(self) -> Bool { @spans.size == team_count }
+
+// Calls a team back from the span, or else sends one if any is free.
+pub fn Plan.toggle(edit self, span: Span) {
+  if @spans.has(span) { @spans.swap_remove(span) } else if not @is_full() { @spans.add(span) }
+}
+
+// The readings of the spans that really leaned furthest, one for each team.
+pub fn truly_worst(truth: Response, readings: [Reading]) -> List<Reading> {
+  readings.sorted_by(reading => -truth.peak_leans[reading.span])[..team_count]
+}
+
+// The spans that really went over the limit, though the records raised no alarm about them.
+pub fn overlooked(truth: Response, readings: [Reading], limit: Limit) -> List<Reading> {
+  quiet = spans_that_are(:not_seen_over, readings, limit)
+  quiet.filter(reading => truth.peak_leans[reading.span] * F64(limit) > 1.0)
+}
