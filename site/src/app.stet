@@ -1,5 +1,6 @@
 // How the Building Swayed: a drill in deciding which floors to inspect first after an earthquake.
 import widgets/toasts
+import ./state/commands
 import ./views/debrief { Decision }
 import ./views/findings { Findings }
 import ./views/masthead { Masthead }
@@ -9,7 +10,7 @@ import ./views/sketch { Sketch }
 import ./views/traces { Traces }
 
 view Page() {
-  <div>
+  <div on.keydown={commands.press(event)}>
     <Masthead/>
     <main>
       <div class="summary"><Findings/><RhythmCard/></div>

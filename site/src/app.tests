@@ -15,3 +15,28 @@ test "the page never calls the building safe, however mild the quake or loose th
     expect not ["safe", "all clear", "undamaged", "no damage"].any(word => words.contains(word))
   }
 }
+
+test "the shortcuts do what the help says" {
+  tab = open_tab("/")
+  tab.click("Help")
+  expect tab.is_visible("Put cursor A at the playhead")
+  tab.click("Close")
+  tab.press("a")
+  expect tab.texts(css(".measurements dd"))[0] == "47.50 s"
+  tab.press("b")
+  expect tab.texts(css(".measurements dd"))[0] == "0.00 s"
+  for key in ["o", "w"] {
+    tab.press("i")
+    expect not tab.is_disabled("Zoom out")
+    tab.press(key)
+    expect tab.is_disabled("Zoom out")
+  }
+
+  tab.press("p")
+  expect tab.is_visible("Pause")
+}
+
+test "clicking and typing at random breaks nothing" {
+  set_time_limit(120s)
+  open_tab("/").run_random_steps(60)
+}

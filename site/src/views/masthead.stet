@@ -1,10 +1,12 @@
 import icons { Icon }
 import ../drill/quake { Quake }
 import ../state/drill
+import ./help { Help }
 import ./sensor_dialog { SensorDialog }
 
 pub view Masthead() {
   var shows_sensors = false
+  var shows_help = false
 
   <header class="masthead dark" id="top">
     <hgroup>
@@ -30,7 +32,9 @@ pub view Masthead() {
         />
       </label>
       <button on.click={@shows_sensors = true}><Icon name={icons.activity}/>"Sensors"</button>
+      <button on.click={@shows_help = true}><Icon name={icons.info}/>"Help"</button>
     </div>
   </header>
+  if @shows_help { <Help on.close={@shows_help = false}/> }
   if @shows_sensors { <SensorDialog on.close={@shows_sensors = false}/> }
 }

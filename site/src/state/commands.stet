@@ -1,0 +1,29 @@
+// The keyboard's shortcuts.
+import widgets/shortcuts { Command }
+import ./cursors
+import ./replay
+
+pub type Action = play | place_a | place_b | zoom_in | zoom_out | show_all
+
+pub const all: List<Command<Action>> = [
+  Command { id: Action.play, label: "Play or pause", keys: "p" },
+  Command { id: Action.place_a, label: "Put cursor A at the playhead", keys: "a" },
+  Command { id: Action.place_b, label: "Put cursor B at the playhead", keys: "b" },
+  Command { id: Action.zoom_in, label: "Zoom in", keys: "i" },
+  Command { id: Action.zoom_out, label: "Zoom out", keys: "o" },
+  Command { id: Action.show_all, label: "Show the whole record", keys: "w" },
+]
+
+var listener = shortcuts.Listener()
+
+pub fn press(key: KeyEvent) {
+  chosen = @listener.press(key, all) else return
+  match chosen {
+    :play => replay.toggle_playing()
+    :place_a => cursors.move(:a, replay.now)
+    :place_b => cursors.move(:b, replay.now)
+    :zoom_in => replay.zoom(2.0)
+    :zoom_out => replay.zoom(0.5)
+    :show_all => replay.zoom(0.0)
+  }
+}

@@ -1,0 +1,41 @@
+import widgets/dialog
+import widgets/shortcuts
+import ../state/commands
+
+pub view Help(on.close) {
+  <dialog.Sheet side={:right} aria-label="How to read this page" on.close={on.close()}>
+    <div class="stack">
+      <div class="row">
+        <h2>"How to read this page"</h2>
+        <button class="end" on.click={on.close()}>"Close"</button>
+      </div>
+      <Term name="Lean">
+        "How far one floor was to the side of another at the same instant, over the height "
+        "between them."
+      </Term>
+      <Term name="Estimate (est.)">
+        "The span lacks a sensor on its floor or its ceiling, so it gets the average lean "
+        "between the nearest two. It may have leaned more."
+      </Term>
+      <Term name="Lower bound (≥)">
+        "A sensor was shaken beyond its range. The lean counts only the time before that, so "
+        "the real peak may be far higher."
+      </Term>
+      <Term name="Rhythm">
+        "The time that the tower itself takes for one sway. Each dot is fitted to ten seconds, "
+        "and is left out where the fit is poor or a sensor saturated."
+      </Term>
+      <Term name="Gal">"An acceleration of 1 cm/s². Gravity is 981 gal."</Term>
+      <h3>"Getting around"</h3>
+      <p>
+        "Drag across the traces, or use the arrow keys there. Pinch or Ctrl-scroll to zoom, and"
+        " Shift-drag to pan. Click a span anywhere to jump to its peak."
+      </p>
+      <shortcuts.Sheet commands={commands.all}/>
+    </div>
+  </dialog.Sheet>
+}
+
+view Term(name: Str, children: view()) {
+  <p><b>"{name}: "</b>children()</p>
+}
