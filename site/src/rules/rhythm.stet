@@ -57,7 +57,7 @@ fn is_spoiled(recording: Recording, from: Instant, to: Instant) -> Bool {
 // Keeps the tower's slowest way of swaying, and drops the quicker ones.
 fn first_mode(milligal: [Int]) -> List<F64> {
   var samples = high_pass(in_gal(milligal), 0.2)
-  for _ in 0..3 { samples = low_pass(samples, 0.5) }
+  for _ in 0..4 { samples = low_pass(samples, 0.5) }
   samples
 }
 

@@ -49,3 +49,7 @@ test "a quake that cracks nothing leaves the rhythm as it was, even during the s
 test "a quake that cracks the tower slows it" {
   expect compare(simulated_beats(each(Quake.beneath, Quake.trough), 4))?.change() == :slower
 }
+
+test "a quiet start that's mostly quick vibrations still has a rhythm" {
+  expect compare(simulated_beats(:offshore, 11))?.change() == :none_seen
+}

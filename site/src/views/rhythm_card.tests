@@ -5,9 +5,9 @@ with test_tabs
 
 test "a cracked tower's rhythm is compared before and after" {
   tab = open_tab("/")
-  expect texts(tab, ".rhythm .period") == ["2.13 s", "2.34 s"]
+  expect texts(tab, ".rhythm .period") == ["2.14 s", "2.34 s"]
   expect texts(tab, ".rhythm h2") == ["Each sway now takes 10% longer"]
-  expect texts(tab, ".rhythm .note") == ["That suggests it lost about 18% of its stiffness."]
+  expect texts(tab, ".rhythm .note") == ["That suggests it lost about 17% of its stiffness."]
   tab.click("Off Ibaraki")
   expect texts(tab, ".rhythm h2") == ["No clear change in its rhythm"]
 }
