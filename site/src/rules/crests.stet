@@ -14,6 +14,9 @@ pub fn one_sway(samples: [F64], near: Int) -> (Int, Int)? {
 
   var sways = List<(Int, Int)>()
   for i in 1..crests.size { sways.push((crests[i - 1], crests[i])) }
+
+  // A longer gap has skipped a crest, and would be timed as one slow sway.
+  sways.retain(sway => sway.1 - sway.0 <= 2 * reach)
   sways.min_by(sway => (sway.0 + sway.1 - 2 * near).abs())
 }
 
@@ -30,6 +33,12 @@ test "a sway runs from crest to crest, and ripples don't count" {
 
   expect one_sway(rippled, 410) == some((400, 500))
   expect one_sway(rippled, 5000) == some((800, 900))
+}
+
+test "crests that are two sways apart aren't one sway" {
+  var samples = List.filled(1000, 0.0)
+  for crest in [200, 420, 530] { samples[crest] = 1.0 }
+  expect one_sway(samples, 300) == some((420, 530))
 }
 
 expect one_sway([], 0) is none
