@@ -1,6 +1,6 @@
 @import "stet/look";
 
-@palette { color: #27477a; gray: warm }
+@palette { color: #27477a; gray: cool }
 
 /* Indigo ink on paper. Vermilion is kept for the limit, and amber for a saturated sensor. */
 :root {
@@ -9,9 +9,10 @@
   --radius: 6px;
   --paper: light-dark(#f3efe6, #11151d);
   --sheet: light-dark(#fffdf8, #1a202b);
+  --background: var(--sheet);
   --rule: light-dark(#ded7c8, #323b4b);
   --ink: light-dark(#1f3a66, #a9c4f0);
-  --faint-ink: light-dark(#7d8eab, #647a9f);
+  --faint-ink: light-dark(#6b7e9e, #8297ba);
   --wash: light-dark(#e9eef7, #242f43);
   --over: light-dark(#c2361c, #ff8266);
   --saturated: light-dark(#946000, #eab64d);

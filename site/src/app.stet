@@ -15,7 +15,7 @@ view Page() {
     <main>
       <div class="summary"><Findings/><RhythmCard/></div>
       <div class="workbench"><Sketch/><Traces/></div>
-      <div class="planning"><RankingTable/><Decision/></div>
+      <div class="planning" id="planning"><RankingTable/><Decision/></div>
     </main>
     <toasts.ToastList/>
   </div>

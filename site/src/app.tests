@@ -40,3 +40,11 @@ test "clicking and typing at random breaks nothing" {
   set_time_limit(120s)
   open_tab("/").run_random_steps(60)
 }
+
+test "the page fits a phone, where a slider under the sketch bends it" {
+  tab = open_tab("/")
+  tab.resize(390, 800)
+  expect not tab.overflows_horizontally(css("html"))
+  tab.type("Instant in the sketch", "2000")
+  expect tab.is_visible("The tower at 40.00 s")
+}

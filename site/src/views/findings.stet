@@ -27,7 +27,8 @@ pub view Findings() {
     <Spans standing={:over} readings={@over}/>
     <Spans standing={:not_ruled_out} readings={@in_doubt}/>
     <p class="note">
-      "These records say where to look first. They can't show that the building is safe."
+      "These records say where to look first. They can't show that the building is safe. "
+      <a href="#planning">"Choose where to send your teams"</a>
     </p>
   </section>
 }

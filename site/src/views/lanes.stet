@@ -61,7 +61,9 @@ pub view LeanLane() {
       <Unknown from={@ratios.size}/>
     </div>
     <span class="figure" class.bound={@reading.is_lower_bound}>
-      <b>{lean_text(@reading)}</b><small class="limit-label">"Limit 1/{drill.limit}"</small>
+      <b>{lean_text(@reading)}</b>
+      <small>"overall peak"</small>
+      <small class="limit-label">"Limit 1/{drill.limit}"</small>
     </span>
   </div>
 }
@@ -81,7 +83,7 @@ pub view RhythmLane() {
     drill.beats.filter_map(beat => "M{plot.x(replay.viewport, beat.at)},{y(try beat.period)} v1")
 
   <div class="lane tall rhythm-lane">
-    <span class="name"><b>"Rhythm"</b><small>"One sway"</small></span>
+    <span class="name"><b>"Rhythm"</b><small>"Period"</small></span>
     <div class="paper">
       <svg viewBox={plot.view_box} preserveAspectRatio="none" aria-hidden="true">
         if drill.rhythm_change is some(found) {

@@ -1,4 +1,14 @@
 .standing { color: var(--tone); font-weight: 600; white-space: nowrap }
 .ranking :global(td), .ranking :global(th) { height: auto; padding: 6px 10px; font-size: 13px; white-space: nowrap }
-.ranking { --background: var(--sheet) }
 .ranking :global(tr:has(:checked)) { --row-background: var(--wash) }
+
+/* A narrow window drops the time and the sensors, and a phone the use and the basis too. The lean still carries its own label. */
+@media (max-width: 1240px) {
+  .ranking :global(:is(td, th):is(:nth-child(6), :nth-child(8))) { display: none }
+}
+
+@media (max-width: 760px) {
+  .ranking :global(:is(td, th):is(:nth-child(4), :nth-child(7))) { display: none }
+  .ranking :global(td), .ranking :global(th) { padding-inline: 4px; font-size: 12px }
+  .standing { white-space: normal }
+}

@@ -18,3 +18,9 @@ svg { display: block; width: 100%; max-width: 480px; margin: auto }
 .dot.saturated { background: var(--saturated) }
 .bar { width: 12px; height: 8px; border: 1px solid var(--faint-ink); background: var(--faint-ink) }
 .bar.hollow { border-style: dashed; background: none }
+
+/* The slider stands in for the traces when they aren't beside the sketch. */
+input { width: 100% }
+@media (min-width: 981px) {
+  input { display: none }
+}

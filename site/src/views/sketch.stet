@@ -1,6 +1,7 @@
 // The tower as it stood at the chosen instant, with each span's peak lean beside it.
 import ../rules/lean { Lean, lean_at }
 import ../rules/pose
+import ../rules/sampling { last_instant }
 import ../rules/tower { Floor, Span, basement, elevation_mm, floor_name, roof }
 import ../rules/wording { time_text }
 import ../state/drill
@@ -64,6 +65,14 @@ pub view Sketch() {
         />
       }
     </svg>
+    <input
+      type="range"
+      aria-label="Instant in the sketch"
+      min="0"
+      max={last_instant}
+      value={replay.now}
+      on.input={replay.seek(value)}
+    />
     <Legend/>
   </section>
 }

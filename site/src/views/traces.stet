@@ -25,6 +25,7 @@ pub view Traces() {
     </header>
     <tabs.Panel id="stages" class="stage">
       <p class="note scale">
+        <b>"Drag across the traces to bend the tower. "</b>
         "{replay.stage.summary} Each trace spans ±{amount_text(lanes.full_scale)} {replay.stage.unit}."
       </p>
       <div class="lanes">
