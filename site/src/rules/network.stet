@@ -40,7 +40,8 @@ pub fn Network.below(self, span: Span) -> read Recording { @recordings[@position
 
 pub fn Network.above(self, span: Span) -> read Recording { @recordings[@position_below(span) + 1] }
 
-pub fn Network.hardest_shaken(self, from: Instant, to: Instant) -> Recording {
-  @recordings.max_by(recording => recording.peak_shaking(from, to).milligal)
-    else panic("a network has sensors")
+// The recordings that share the highest peak, as all the saturated ones do.
+pub fn Network.hardest_shaken(self, from: Instant, to: Instant) -> List<Recording> {
+  highest = @recordings.map(recording => recording.peak_shaking(from, to).milligal).max()
+  @recordings.filter(recording => recording.peak_shaking(from, to).milligal == highest)
 }

@@ -4,3 +4,4 @@
 .span { padding: 3px 7px; border-radius: 4px; background: color-mix(in srgb, var(--tone) 10%, transparent); color: inherit; font-size: inherit; white-space: nowrap }
 .span b { color: var(--foreground) }
 .span:hover { background: color-mix(in srgb, var(--tone) 22%, transparent) }
+.furthest { margin: 0 0 8px }

@@ -13,10 +13,12 @@ pub view Findings() {
   <section class="panel findings">
     <header>
       <h2 aria-live="polite" class.alarming={not @over.is_empty()}>
-        if @over.is_empty() {
-          "No span was seen to lean past 1/{drill.limit}"
-        } else {
+        if not @over.is_empty() {
           "{@over.size.with_noun("span", "spans")} leaned past 1/{drill.limit}"
+        } else if not @in_doubt.is_empty() {
+          "{@in_doubt.size.with_noun("span", "spans")} may have leaned past 1/{drill.limit}"
+        } else {
+          "No span was seen to lean past 1/{drill.limit}"
         }
       </h2>
       <label class="inline">
@@ -26,6 +28,7 @@ pub view Findings() {
     </header>
     <Spans standing={:over} readings={@over}/>
     <Spans standing={:not_ruled_out} readings={@in_doubt}/>
+    if @over.is_empty() and @in_doubt.is_empty() { <Furthest/> }
     <p class="note">
       "These records say where to look first. They can't show that the building is safe. "
       <a href="#planning">"Choose where to send your teams"</a>
@@ -44,4 +47,15 @@ view Spans(standing: Standing, readings: [Reading]) {
       </button>
     }
   </div>
+}
+
+view Furthest() {
+  live first = drill.readings[0]
+
+  <p class="furthest">
+    "The furthest lean on record is {lean_text(@first)}, at {span_name(@first.span)}."
+    if drill.readings.any(reading => reading.is_estimate) {
+      " An estimate is an average, so a single story may have leaned more."
+    }
+  </p>
 }

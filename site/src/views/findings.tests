@@ -19,7 +19,7 @@ test "a tight limit lists all 21 spans, and a loose one still lists those in dou
   enter_limit(tab, "1000")
   expect texts(tab, ".findings .standing-over .span").size == 21
   enter_limit(tab, "144")
-  expect texts(tab, ".findings h2") == ["No span was seen to lean past 1/144"]
+  expect texts(tab, ".findings h2") == ["2 spans may have leaned past 1/144"]
   expect texts(tab, ".findings .span b") == ["19F–20F", "20F–Roof"]
 }
 
@@ -38,4 +38,11 @@ test "a drill's number brings back the same findings" {
   expect texts(tab, ".findings .span") != first
   enter(tab, "Drill no.", "4")
   expect texts(tab, ".findings .span") == first
+}
+
+test "after a mild quake, the findings still say where to begin" {
+  tab = open_tab("/")
+  tab.click("Off Ibaraki")
+  expect texts(tab, ".findings h2") == ["No span was seen to lean past 1/200"]
+  expect texts(tab, ".furthest")[0].contains("1/799 est., at 15F–16F. An estimate is an average")
 }

@@ -79,15 +79,18 @@ fn time_one_sway() {
 
 pub view Measurements() {
   live hardest = drill.network.hardest_shaken(cursors.from, cursors.to)
+  live place = if @hardest.size == 1 {
+    floor_name(@hardest[0].floor)
+  } else {
+    "{@hardest.size} floors"
+  }
 
   <div class="measurements">
     <dl>
       <div><dt>"A to B"</dt><dd>{time_text(cursors.to - cursors.from)}</dd></div>
       <div>
         <dt>"Peak shaking between them"</dt>
-        <dd>
-          "{shaking_text(@hardest.peak_shaking(cursors.from, cursors.to))} ({floor_name(@hardest.floor)})"
-        </dd>
+        <dd>"{shaking_text(@hardest[0].peak_shaking(cursors.from, cursors.to))} ({@place})"</dd>
       </div>
     </dl>
     <button class="small" on.click={time_one_sway()}>

@@ -39,4 +39,5 @@ test "when every sensor saturates, no span is shown as under the limit" {
   tab.click("Done")
   expect texts(tab, ".peak").count(peak => peak.starts_with("≥")) == 21
   expect texts(tab, ".findings .span").size == 21
+  expect texts(tab, ".measurements dd")[1] == "≥ 250 gal (9 floors)"
 }
