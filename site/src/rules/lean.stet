@@ -5,7 +5,15 @@ import ./sampling { Instant }
 import ./tower { Span, elevation_mm }
 
 // The N of a limit of 1/N, which is how leans are written in Japan.
-pub type Limit = Int where 1 <= it <= 100_000, "Enter a whole number from 1 to 100,000."
+pub type Limit = Int where 1 <= it <= 100_000
+
+// Reads "200" or "1/200", also in the full-width characters that a Japanese keyboard may type.
+pub fn parse_limit(typed: Str) -> Limit? {
+  var plain = typed.replace("\u{ff0f}", "/")
+  for digit in 0..10 { plain = plain.replace("{Char(0xFF10 + digit)}", "{digit}") }
+  entry = plain.trim()
+  Limit.of(try (entry.strip_prefix("1/") else entry).to_int())
+}
 
 // How far one floor was to the side of another, and how far above it, in micrometers.
 pub data Lean { shift: Int, height: Int } where height >= 1_000_000

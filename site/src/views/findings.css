@@ -5,3 +5,4 @@
 .span b { color: var(--foreground) }
 .span:hover { background: color-mix(in srgb, var(--tone) 22%, transparent) }
 .furthest { margin: 0 0 8px }
+.refusal { width: 100%; max-width: none; margin: 0; color: var(--over); text-align: right }

@@ -1,5 +1,5 @@
 // Every span that's over the limit, and every one that a saturated sensor leaves in doubt.
-import ../rules/lean { Reading }
+import ../rules/lean { Reading, parse_limit }
 import ../rules/ranking { Standing, spans_that_are }
 import ../rules/tower { span_name }
 import ../rules/wording { lean_text }
@@ -21,10 +21,7 @@ pub view Findings() {
           "No span was seen to lean past 1/{drill.limit}"
         }
       </h2>
-      <label class="inline">
-        "Lean limit: 1 in"
-        <input inputmode="numeric" value={drill.limit} on.change={drill.set_limit(value)}/>
-      </label>
+      <LimitField/>
     </header>
     <Spans standing={:over} readings={@over}/>
     <Spans standing={:not_ruled_out} readings={@in_doubt}/>
@@ -34,6 +31,38 @@ pub view Findings() {
       <a href="#planning">"Choose where to send your teams"</a>
     </p>
   </section>
+}
+
+view LimitField() {
+  var typed = "{drill.limit}"
+  var is_refused = false
+
+  // An entry that's refused falls back on this, and not on whatever part of it was typed first.
+  var last_finished = drill.limit
+
+  // This runs at each key. If it waited for the field to lose the focus, the list would change its
+  // height in the middle of a click on something below it.
+  fn apply() {
+    entered = parse_limit(@typed)
+    @is_refused = entered is none
+    drill.set_limit(entered else @last_finished)
+  }
+
+  <label class="inline">
+    "Lean limit: 1 in"
+    <input
+      inputmode="numeric"
+      aria-invalid={@is_refused}
+      value={edit @typed}
+      on.input={apply()}
+      on.change={@last_finished = drill.limit}
+    />
+  </label>
+  if @is_refused {
+    <p class="refusal" role="alert">
+      "Enter a whole number from 1 to 100000. The limit is still 1/{drill.limit}."
+    </p>
+  }
 }
 
 view Spans(standing: Standing, readings: [Reading]) {

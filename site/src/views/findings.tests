@@ -28,7 +28,12 @@ test "a limit that makes no sense leaves the last one in force" {
   for text in ["", "0", "-5", "half", "100001"] {
     enter_limit(tab, text)
     expect texts(tab, ".findings h2") == ["12 spans leaned past 1/200"]
+    expect texts(tab, ".refusal")[0].ends_with("The limit is still 1/200.")
   }
+
+  enter_limit(tab, each(" 1/150", "１\u{ff0f}１５０"))
+  expect texts(tab, ".findings h2") == ["3 spans leaned past 1/150"]
+  expect texts(tab, ".refusal").is_empty()
 }
 
 test "a drill's number brings back the same findings" {
