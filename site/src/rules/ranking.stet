@@ -58,5 +58,4 @@ pub proof fn no_span_is_missed(network: Network, limit: Limit, span: Span, insta
   prove reading.lean.shift.abs() >= (above.movement[instant] - below.movement[instant]).abs()
   prove reading.lean.is_over(limit)
   prove rank(network).has(reading)
-  prove spans_that_are(:over, rank(network), limit).has(reading)
 }
