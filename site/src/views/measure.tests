@@ -35,3 +35,11 @@ test "one sway of the ringing tower takes its natural period" {
   tab.click("Off Ibaraki")
   expect texts(tab, ".measurements dd")[0] == "60.00 s"
 }
+
+test "the peaks leave out what came before the first cursor" {
+  tab = open_tab("/")
+  tab.press_in("Cursor A", "end")
+  expect texts(tab, ".measurements dd")[0] == "39.98 s"
+  expect texts(tab, ".sensor-lane .figure, .measurements dd")
+    .all(figure => not figure.contains("≥"))
+}

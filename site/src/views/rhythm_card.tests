@@ -22,3 +22,11 @@ test "the running rhythm follows the playhead, and has no figure while the roof 
   expect tab.attribute(css(".beats"), "d")?.contains("M5000,-") == true
   expect tab.attribute(css(".rhythm-lane .before"), "d")?.starts_with("M0,-") == false
 }
+
+test "each wave is drawn at its own period" {
+  tab = open_tab("/")
+
+  // The fifth crest comes after 4.25 periods, at 20 units to a second.
+  (row, crest) = each(("first", " 182,-10.0 "), ("last", " 199,-10.0 "))
+  expect tab.attribute(css(".rhythm dl div:{row}-child path"), "d")?.contains(crest) == true
+}

@@ -35,3 +35,14 @@ test "each bar is labeled, and is drawn to the limit's scale" {
     0.01,
   )
 }
+
+test "a story is sheared so that its top meets the floor above" {
+  tab = open_tab("/")
+  [lower, upper] = [11, 12].map(span => {
+    matrix = tab.attribute(css(".story[data-span='{span}']"), "transform") else ""
+    matrix.split(' ').list().filter_map(part => part.to_float())
+  }) else panic("there are two stories")
+
+  // The second number is the shear and the fourth is the left edge. A story is 24 pixels tall.
+  expect lower[3] != upper[3] and (lower[3] + 24.0 * lower[1]).is_near(upper[3], 0.001)
+}
