@@ -20,7 +20,12 @@ pub data Lean { shift: Int, height: Int } where height >= 1_000_000
 
 // The N of 1/N. Rounding it down makes it agree with `is_over`: 1/199 is over 1/200, and 1/200
 // isn't.
-pub fn Lean.one_in(self) -> Int { @height / max(@shift.abs(), 1) }
+pub fn Lean.one_in(self) -> Int {
+  spec distance = if @shift == 0 { 1 } else { @shift.abs() }
+  claim result * distance <= @height < (result + 1) * distance
+
+  @height / max(@shift.abs(), 1)
+}
 
 pub fn Lean.is_over(self, limit: Limit) -> Bool {
   claim result == (@shift.abs() * limit > @height)

@@ -16,6 +16,9 @@ pub fn standing(reading: Reading, limit: Limit) -> Standing {
   // A saturated sensor never makes a span look as if it stayed under the limit.
   claim if reading.is_lower_bound { result != :not_seen_over }
 
+  // Nor is doubt cast on a span whose sensors saw the whole quake.
+  claim if result == :not_ruled_out { reading.is_lower_bound }
+
   if reading.lean.is_over(limit) { return :over }
   if reading.is_lower_bound { :not_ruled_out } else { :not_seen_over }
 }

@@ -18,6 +18,11 @@ test "a tighter limit lists more spans, with no cap on their number" {
   expect spans_that_are(:over, readings(), limit).size == count
 }
 
+test "a span whose sensors didn't saturate is never in doubt" {
+  reading = Reading { ..readings()[0], is_estimate: each(false, true) }
+  expect standing(reading, 200) == :over and standing(reading, 50) == :not_seen_over
+}
+
 test "a lower bound is either over the limit or not ruled out" {
   reading = Reading { ..readings()[0], is_lower_bound: true }
   expect standing(reading, 200) == :over and standing(reading, 50) == :not_ruled_out

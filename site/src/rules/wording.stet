@@ -4,8 +4,15 @@ import ./recording { PeakShaking }
 import ./sampling { seconds }
 
 pub fn lean_text(reading: Reading) -> Text {
-  claim if reading.is_lower_bound { result.starts_with("≥ ") } else { result.starts_with("1/") }
-  claim if reading.is_estimate { result.ends_with(" est.") }
+  spec figure = "1/{reading.lean.one_in()}"
+  claim result.starts_with("≥ ") == reading.is_lower_bound
+  claim result.ends_with(" est.") == reading.is_estimate
+  claim result == match (reading.is_lower_bound, reading.is_estimate) {
+    (false, false) => figure
+    (false, true) => "{figure} est."
+    (true, false) => "≥ {figure}"
+    (true, true) => "≥ {figure} est."
+  }
 
   bound = if reading.is_lower_bound { "≥ " } else { "" }
   estimate = if reading.is_estimate { " est." } else { "" }
@@ -19,6 +26,15 @@ pub table basis_text(is_estimate: Bool, is_lower_bound: Bool) -> Str {
   true  | true  => "Estimate, lower bound"
 }
 
+claim every is_estimate: Bool {
+  every is_lower_bound: Bool {
+    basis = basis_text(is_estimate, is_lower_bound)
+    (basis == "Measured") == not (is_estimate or is_lower_bound)
+      and basis.starts_with("Estimate") == is_estimate
+      and basis.ends_with("ower bound") == is_lower_bound
+  }
+}
+
 pub fn time_text(samples: Int) -> Text { "{seconds(samples).to_fixed(2)} s" }
 
 // Small amounts get decimals, and large ones don't.
@@ -27,7 +43,10 @@ pub fn amount_text(amount: F64) -> Text {
 }
 
 pub fn shaking_text(peak: PeakShaking) -> Text {
-  claim if peak.is_lower_bound { result.starts_with("≥ ") }
+  spec gal = F64(peak.milligal) / 1000.0
+  spec figure = "{gal.to_fixed(if gal >= 10.0 { 0 } else if gal >= 1.0 { 1 } else { 2 })} gal"
+  claim result.starts_with("≥ ") == peak.is_lower_bound
+  claim result == if peak.is_lower_bound { "≥ {figure}" } else { figure }
 
   bound = if peak.is_lower_bound { "≥ " } else { "" }
   "{bound}{amount_text(F64(peak.milligal) / 1000.0)} gal"
