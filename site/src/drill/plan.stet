@@ -15,6 +15,11 @@ pub fn Plan.is_full(self) -> Bool { @spans.size == team_count }
 
 // Calls a team back from the span, or else sends one if any is free.
 pub fn Plan.toggle(edit self, span: Span) {
+  claim @spans.has(span) == (not (old @spans).has(span) and old @spans.size < team_count)
+  claim every other: Span {
+    other == span or @spans.has(other) == (old @spans).has(other)
+  }
+
   if @spans.has(span) { @spans.swap_remove(span) } else if not @is_full() { @spans.add(span) }
 }
 
@@ -25,6 +30,14 @@ pub fn truly_worst(truth: Response, readings: [Reading]) -> List<Reading> {
 
 // The spans that really went over the limit, though the records raised no alarm about them.
 pub fn overlooked(truth: Response, readings: [Reading], limit: Limit) -> List<Reading> {
+  // A span that really went over is either in the findings or owned up to here.
+  claim every reading in readings {
+    result.has(reading)
+      == (truth.peak_leans[reading.span] * F64(limit) > 1.0
+        and not reading.lean.is_over(limit)
+        and not reading.is_lower_bound)
+  }
+
   quiet = spans_that_are(:not_seen_over, readings, limit)
   quiet.filter(reading => truth.peak_leans[reading.span] * F64(limit) > 1.0)
 }

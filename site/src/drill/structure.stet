@@ -16,7 +16,7 @@ pub data Response {
   shaking: List<List<F64>>,
   // The furthest that each span leaned.
   peak_leans: List<F64>,
-}
+} where peak_leans.size == roof
 
 // A span and the floor on top of it, whose place and speed are relative to the ground.
 data Story {

@@ -36,3 +36,22 @@ test "a lean that equals the limit isn't over it, and a micrometer more is" {
   expect Lean { shift: -20_001, height: 4_000_000 }.is_over(200)
   expect not Lean { shift: 0, height: 4_000_000 }.is_over(100_000)
 }
+
+test "every limit is read as it's typed, with or without its 1/" {
+  for limit in 1..=100_000 {
+    expect parse_limit("{limit}") == limit and parse_limit("1/{limit}") == limit
+  }
+}
+
+test parse_limit {
+  "１２３４５"           => 12_345
+  "１\u{ff0f}６７８９０" => 67_890
+  " 200 "                => 200
+  "1/0"                  => none
+  "100001"               => none
+  "1/-200"               => none
+  "2/200"                => none
+  "1/1/200"              => none
+  "0.005"                => none
+  "1,000"                => none
+}

@@ -36,12 +36,32 @@ pub fn Network.position_below(self, span: Span) -> Size {
   position
 }
 
-pub fn Network.below(self, span: Span) -> read Recording { @recordings[@position_below(span)] }
+// The claims about leans are written in terms of these two, so each says which sensor it gives.
+pub fn Network.below(self, span: Span) -> read Recording {
+  claim @recordings.has(result) and result.floor <= span
+  claim every other in @recordings { not (result.floor < other.floor <= span) }
 
-pub fn Network.above(self, span: Span) -> read Recording { @recordings[@position_below(span) + 1] }
+  @recordings[@position_below(span)]
+}
+
+pub fn Network.above(self, span: Span) -> read Recording {
+  claim @recordings.has(result) and span < result.floor
+  claim every other in @recordings { not (span < other.floor < result.floor) }
+
+  @recordings[@position_below(span) + 1]
+}
 
 // The recordings that share the highest peak, as all the saturated ones do.
 pub fn Network.hardest_shaken(self, from: Instant, to: Instant) -> List<Recording> {
+  require from <= to
+  claim not result.is_empty()
+  claim every recording in result { @recordings.has(recording) }
+  claim every recording in @recordings {
+    result.has(recording) == every other in @recordings {
+      other.peak_shaking(from, to).milligal <= recording.peak_shaking(from, to).milligal
+    }
+  }
+
   highest = @recordings.map(recording => recording.peak_shaking(from, to).milligal).max()
   @recordings.filter(recording => recording.peak_shaking(from, to).milligal == highest)
 }

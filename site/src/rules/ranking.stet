@@ -1,6 +1,7 @@
 // The order in which to inspect the spans, and how each stands against the limit.
 import ./lean { Limit, Reading, read_span }
 import ./network { Network }
+import ./sampling { Instant }
 import ./tower { Span, elevation_mm, roof }
 
 // No case means "safe", since a record can't show that.
@@ -27,6 +28,7 @@ pub fn standing(reading: Reading, limit: Limit) -> Standing {
 pub fn rank(network: Network) -> List<Reading> {
   claim result.size == roof
   claim every span: Span { result.has(read_span(network, span)) }
+  claim every reading in result { reading == read_span(network, reading.span) }
   claim every i in 1..result.size { result[i - 1].lean.one_in() <= result[i].lean.one_in() }
 
   var readings = List.filled_by(roof, span => read_span(network, span))
@@ -39,8 +41,16 @@ pub fn place_of(reading: Reading, readings: [Reading]) -> Int {
   1 + readings.count(other => other.lean.one_in() < reading.lean.one_in())
 }
 
+// A span that shows a further lean is never placed level with one that shows less, or behind it.
+pub proof fn places_follow_figures(readings: [Reading], first: Reading, second: Reading) {
+  require readings.has(first) and readings.has(second)
+  claim (place_of(first, readings) < place_of(second, readings))
+    == (first.lean.one_in() < second.lean.one_in())
+}
+
 pub fn spans_that_are(wanted: Standing, readings: [Reading], limit: Limit) -> List<Reading> {
   claim every reading in readings { result.has(reading) == (standing(reading, limit) == wanted) }
+  claim every listed in result { readings.has(listed) }
 
   readings.filter(reading => standing(reading, limit) == wanted)
 }
@@ -61,4 +71,35 @@ pub proof fn no_span_is_missed(network: Network, limit: Limit, span: Span, insta
   prove reading.lean.shift.abs() >= (above.movement[instant] - below.movement[instant]).abs()
   prove reading.lean.is_over(limit)
   prove rank(network).has(reading)
+}
+
+// Another is a span that's passed over because its sensors stopped seeing. If either saturated, the
+// span is on one of the two lists.
+pub proof fn no_blind_span_is_dropped(
+  network: Network,
+  limit: Limit,
+  span: Span,
+  instant: Instant,
+) {
+  spec below = network.below(span)
+  spec above = network.above(span)
+  spec readings = rank(network)
+
+  require below.shaking[instant].abs() >= below.range or above.shaking[instant].abs() >= above.range
+
+  claim (any listed in spans_that_are(:over, readings, limit) { listed.span == span })
+    or (any listed in spans_that_are(:not_ruled_out, readings, limit) { listed.span == span })
+}
+
+// A third is a team that's wasted. A span is listed as over only if its sensors really were too far
+// out of line, at the instant that's given for it.
+pub proof fn no_span_is_listed_for_nothing(network: Network, limit: Limit, listed: Reading) {
+  spec below = network.below(listed.span)
+  spec above = network.above(listed.span)
+
+  require spans_that_are(:over, rank(network), limit).has(listed)
+
+  claim listed.at < below.movement.size and listed.at < above.movement.size
+  claim (above.movement[listed.at] - below.movement[listed.at]).abs() * limit
+    > (elevation_mm(above.floor) - elevation_mm(below.floor)) * 1000
 }

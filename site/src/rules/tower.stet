@@ -19,6 +19,14 @@ pub fn elevation_mm(floor: Floor) -> Int {
   }
 }
 
+claim elevation_mm(basement) == 0 and every span: Span {
+  elevation_mm(span + 1) - elevation_mm(span) == match span {
+    0 => 5000
+    1 => 6000
+    else => 4000
+  }
+}
+
 pub fn floor_name(floor: Floor) -> Text {
   if floor == basement { "B1" } else if floor == roof { "Roof" } else { "{floor}F" }
 }
@@ -40,5 +48,7 @@ pub table occupant(span: Span) -> Str {
   else    => "Machine room"
 }
 
+// A team can't be sent to the wrong span because two have the same name.
+expect Set.of(List.filled_by(roof, span => span_name(span))).size == roof
 expect elevation_mm(roof) == 87_000
 expect [span_name(0), span_name(7), span_name(20)] == ["B1–1F", "7F–8F", "20F–Roof"]
