@@ -11,6 +11,13 @@ pub const ranges_gal = [250, 500, 1000, 2000]
 pub const usual_floors: List<Floor> = [1, 2, 6, 11, 12, 15, 19]
 pub const usual_range_gal = 500
 
+// A sensor's zero wanders this far each way, and takes this long for each radian of its swing.
+const wander_gal = 0.002
+const wander_seconds = 60.0
+
+// In gal a second. The drift filter is tested against this.
+pub const fastest_creep = wander_gal / wander_seconds
+
 // The streams of noise below this one are the quake's.
 const first_stream = 100
 
@@ -31,7 +38,7 @@ fn record_floor(gal: [F64], floor: Floor, range: Int, number: Int) -> Recording 
   hiss = noise.white(sample_count, number, first_stream + floor)
   (offset, phase) = (0.02 * hiss[0], 2.0 * hiss[1])
   shaking = List.filled_by(sample_count, i => {
-    error = offset + 0.002 * (phase + seconds(i) / 60.0).sin() + 0.002 * hiss[i]
+    error = offset + wander_gal * (phase + seconds(i) / wander_seconds).sin() + 0.002 * hiss[i]
     ((gal[i] + error) * 1000.0).round().to_int_clamped(-range, range)
   })
 

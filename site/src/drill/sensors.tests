@@ -1,6 +1,8 @@
 // These hold the analysis to the simulation's own answer, which it never sees.
 import ../rules/lean { read_span }
 import ../rules/ranking { rank }
+import ../rules/sampling { per_second, quiet_count }
+import ../rules/signal
 import ./answer_key { AnswerKey, DrawnNumber }
 import ./quake { Quake, ground_shaking }
 import ./structure { respond }
@@ -85,4 +87,29 @@ test "the basement and the roof are always recorded, and each floor just once, i
   response = respond(ground_shaking(:offshore, 1), 1)
   network = record(response, [9, 3, 9], 500, 1)
   expect network.recordings.map(recording => Int(recording.floor)) == [0, 3, 9, 21]
+}
+
+// The drift filter relies on the next two.
+test "no made-up sensor's zero creeps faster than the filter is tested for" (number: DrawnNumber) {
+  still = Response {
+    shaking: List.filled(roof + 1, List.filled(sample_count, 0.0)),
+    peak_leans: List.filled(roof, 0.0),
+  }
+
+  // Means over 20 s leave little of the hiss.
+  var fastest = 0.0
+  for recording in record(still, every_floor, 500, number).recordings {
+    zeros = recording.shaking.chunks(20 * per_second).map(part => F64(part.sum()) / F64(part.size))
+    for i in 2..zeros.size {
+      fastest = max(fastest, (zeros[i] - zeros[i - 2]).abs() / 40_000.0)
+    }
+  }
+
+  expect 0.5 * fastest_creep < fastest < 1.5 * fastest_creep
+}
+
+test "every drill begins with the tower all but still" (quake: Quake, number: DrawnNumber) {
+  for gal in respond(ground_shaking(quake, number), number).shaking {
+    expect signal.largest_size(gal[..quiet_count]) < 1.0
+  }
 }
