@@ -32,6 +32,7 @@ It's also proved that a sensor's peak shaking is its largest sample in the time 
 
 - **A saturated sensor's movement stops where it saturates.** Integrating a clipped record can give too much as easily as too little, so going on wouldn't give a lower bound. The bound can therefore be far below the true peak.
 - **An estimate is the average between two sensors,** so the spans between them share a figure and a rank, and one of them may really be over the limit when the average isn't. The debrief names those. Where an estimate is also a lower bound, it's a bound on that average.
+- **A measured span can really be over the limit and go unlisted.** The list goes by the readings, and a reading can be low by 8% plus 0.33 mm. At a limit of 1/200, a measured span that really leaned 1/180 or more is always listed, and one between the two may not be. In Under Tokyo drill 92, with every floor at ±2000 gal, 3F–4F reads 1/202 and really leaned 1/191. Help warns of this, and the debrief names such spans.
 - **A lean that equals the limit isn't over it.** The N of 1/N is rounded down, so the figure always agrees with the list.
 - **The rhythm** is fitted to ten seconds of the roof's and the basement's records at a time. It has gaps where the fit is poor or a sensor saturated. "Before" and "after" are the medians of the first and last 20 seconds, and a change that rounds to under 3% isn't called one.
 - The tower sways in one direction, never twists and keeps no permanent tilt. The quakes are made up, and only named after real places. This is for rehearsal, and not for assessing a real building.

@@ -1,5 +1,5 @@
 import test_tabs { css, open_tab }
-import ./steps { enter_limit, texts }
+import ./steps { enter, enter_limit, texts }
 
 with test_tabs
 
@@ -35,4 +35,21 @@ test "the next drill begins with no plan and no answer" {
   tab.click("Next drill")
   expect tab.value("Drill no.") == "5" and not tab.is_checked("Send a team to 13F–14F")
   expect tab.count(css(".waiting")) == 3 and tab.count(css(".worst")) == 0
+}
+
+test "a measured span can really be over the limit and go unlisted, and the answer says so" {
+  tab = open_tab("/")
+  enter(tab, "Drill no.", "92")
+  tab.click("Sensors")
+  tab.click("Every floor")
+  tab.type("They saturate at", "±2000 gal")
+  tab.click("Done")
+  expect texts(tab, ".peak[data-span='3']") == ["1/202"]
+  expect not texts(tab, ".findings .span b").has("3F–4F")
+  tab.click("Send a team to 3F–4F")
+  tab.click("Show what really happened")
+  expect texts(tab, ".teams small") == ["It really leaned 1/191."]
+  expect texts(tab, ".overlooked")[0].contains(" 3F–4F")
+  tab.click("Help")
+  expect tab.has_text(css("dialog"), "one that's just under the limit may really be over it")
 }

@@ -11,7 +11,8 @@ pub view Help(on.close) {
       </div>
       <Term name="Lean">
         "How far one floor was to the side of another at the same instant, over the height "
-        "between them."
+        "between them. Even a measured lean can be off by 8% and a third of a millimeter, so one "
+        "that's just under the limit may really be over it."
       </Term>
       <Term name="Estimate (est.)">
         "The span lacks a sensor on its floor or its ceiling, so it gets the average lean "
