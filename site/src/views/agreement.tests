@@ -1,0 +1,234 @@
+// Every part of the page is read back and held to the model, whatever a planner has chosen.
+import random
+import test_tabs { BrowserTab, css, open_tab }
+import ../drill/quake { Quake }
+import ../rules/tower { Floor, Span, occupant }
+import ./model { Choices, Model, Verdict, floor_label, is_clipped, span_label, time_label }
+import ./steps { enter, enter_limit, number, texts }
+
+with test_tabs
+
+type SensorStep = toggle(Floor) | set_range(gal: Int) | every_floor | as_installed
+
+type Step =
+  | choose_quake(Quake)
+  | choose_number(Int)
+  | set_limit(Int)
+  // A drawn limit seldom falls among the leans. This one is a span's own figure, or the next.
+  | set_limit_at(Span, is_over: Bool)
+  | change_sensors(SensorStep)
+  | look_at(Span)
+  | toggle_team(Span)
+  | go_on
+
+// A tab, and what should have come of the steps that were taken in it.
+type Session {
+  tab: BrowserTab,
+  choices: Choices = Choices {},
+  model: Model,
+  span: Int = 0,
+  now: Int = 0,
+  teams: List<Int> = [],
+  is_revealed: Bool = false,
+}
+
+fn Session.new() -> Session {
+  var session = Session { tab: open_tab("/"), model: Model(Choices {}) }
+  session.start_drill()
+  session
+}
+
+fn Session.start_drill(edit self) {
+  @model = Model(@choices)
+  (@span, @now) = (@model.rows[0].span, @model.rows[0].at)
+  @teams = []
+  @is_revealed = false
+}
+
+fn Session.follow(edit self, step: Step) {
+  match step {
+    :choose_quake(quake) => {
+      @tab.click(quake.title)
+      if replace(edit @choices.quake, quake) != quake { @start_drill() }
+    }
+    :choose_number(chosen) => {
+      enter(@tab, "Drill no.", "{chosen}")
+      if replace(edit @choices.number, chosen) != chosen { @start_drill() }
+    }
+    :set_limit(limit) => @set_limit(limit)
+    :set_limit_at(span, is_over) =>
+      @set_limit(min(@model.row(span).one_in() + Int(is_over), 100_000))
+    :change_sensors(change) => @change_sensors(change)
+    :look_at(span) => {
+      @tab.click(span_label(span))
+      (@span, @now) = (span, @model.row(span).at)
+    }
+    :toggle_team(span) => @toggle_team(span)
+    :go_on => @go_on()
+  }
+}
+
+fn Session.set_limit(edit self, limit: Int) {
+  enter_limit(@tab, "{limit}")
+  @choices.limit = limit
+  @model.limit = limit
+}
+
+fn Session.change_sensors(edit self, change: SensorStep) {
+  @tab.click("Sensors")
+  match change {
+    :toggle(floor) => {
+      @tab.click(css(".floors button", text: floor_label(floor)))
+      if @choices.floors.has(floor) {
+        @choices.floors.retain(other => other != floor)
+      } else {
+        @choices.floors.push(floor)
+      }
+    }
+    :set_range(gal) => {
+      @choices.range_gal = gal
+      @tab.type("They saturate at", "±{gal} gal")
+    }
+    :every_floor => {
+      @tab.click("Every floor")
+      @choices.floors = List.filled_by(22, floor => floor)
+    }
+    :as_installed => {
+      @tab.click("As installed")
+      (@choices.floors, @choices.range_gal) = (Choices {}.floors, Choices {}.range_gal)
+    }
+  }
+
+  @model = Model(@choices)
+  estimated = @model.rows.count(row => row.is_estimate())
+  saturated = @model.recordings.count(it => it.shaking.any(sample => sample.abs() >= it.range))
+  expect texts(@tab, "dialog p[role=status]") == [
+    "{(21 - estimated).with_noun("span", "spans")} measured, {estimated} estimated. {saturated.with_noun("sensor", "sensors")} saturated.",
+  ]
+  @tab.click("Done")
+}
+
+fn Session.toggle_team(edit self, span: Int) {
+  (box, is_there) = ("Send a team to {span_label(span)}", @teams.has(span))
+  is_refused = @is_revealed or (@teams.size == 3 and not is_there)
+  expect @tab.is_disabled(box) == is_refused and @tab.is_checked(box) == is_there
+  if is_refused { return }
+
+  @tab.click(box)
+  if is_there { @teams.retain(other => other != span) } else { @teams.push(span) }
+}
+
+fn Session.go_on(edit self) {
+  if @is_revealed {
+    @tab.click("Next drill")
+    @choices.number = if @choices.number == 9999 { 1 } else { @choices.number + 1 }
+    @start_drill()
+  } else if @teams.is_empty() {
+    expect @tab.is_disabled("Show what really happened")
+  } else {
+    @tab.click("Show what really happened")
+    @is_revealed = true
+  }
+}
+
+fn Session.check_findings(self) {
+  (over, in_doubt) = (@model.rows_that_are(:over), @model.rows_that_are(:not_ruled_out))
+  headline = match (over.size, in_doubt.size) {
+    (0, 0) => "No span was seen to lean"
+    (0, count) => "{count.with_noun("span", "spans")} may have leaned"
+    (count, _) => "{count.with_noun("span", "spans")} leaned"
+  }
+
+  expect texts(@tab, ".findings h2") == ["{headline} past 1/{@model.limit}"]
+  for verdict in [Verdict.over, :not_ruled_out] {
+    expect texts(@tab, ".findings [aria-label=\"{verdict.label}\"] .span")
+      == @model.rows_that_are(verdict).map(row => "{row.name()} {row.figure()}")
+  }
+
+  first = @model.rows[0]
+  var furthest = "The furthest lean on record is {first.figure()}, at {first.name()}."
+  if @model.rows.any(row => row.is_estimate()) {
+    furthest += " An estimate is an average, so a single story may have leaned more."
+  }
+
+  expect texts(@tab, ".furthest") == if over.size + in_doubt.size == 0 { [furthest] } else { [] }
+}
+
+fn Session.check_table(self) {
+  expect texts(@tab, ".ranking tbody tr") == @model.rows.map(row => {
+    place = 1 + (@model.rows.find_where(other => other.one_in() == row.one_in()) else panic("lost"))
+    sensors = "{floor_label(row.lower)} and {floor_label(row.upper)}"
+    "{place} {row.name()} {occupant(row.span)} {row.figure()} {time_label(row.at)} {row.basis()} {sensors} {@model.verdict(row).label}"
+  })
+}
+
+fn Session.check_debrief(self) {
+  var teams = @teams.map(span => "{span_label(span)} {occupant(span)}")
+  if not @is_revealed {
+    expect texts(@tab, ".teams li:not(.waiting)").sorted() == teams.sorted()
+    expect @tab.count(css(".decision h3, .worst, .overlooked")) == 0
+    return
+  }
+
+  for i, span in @teams {
+    teams[i] += " It really leaned {@model.row(span).true_figure()}."
+  }
+
+  expect texts(@tab, ".teams li:not(.waiting)").sorted() == teams.sorted()
+
+  worst = @model.rows.sorted_by(row => -row.true_lean)[..3]
+  reached = worst.count(row => @teams.has(row.span))
+  expect texts(@tab, ".decision h3") == ["You reached {reached} of the 3 that leaned furthest"]
+  expect texts(@tab, ".worst b") == worst.map(row => row.name())
+  expect texts(@tab, ".worst .badge").join(" ")
+    == worst.map(row => if @teams.has(row.span) { "Reached" } else { "Missed" }).join(" ")
+  expect texts(@tab, ".worst small")
+    == worst.map(row => "Really {row.true_figure()}, and read as {row.figure()}")
+
+  missed = @model.rows_that_are(:not_seen_over)
+    .filter(row => row.true_lean > 1.0 / F64(@model.limit))
+    .map(row => row.name())
+  note = "Really over 1/{@model.limit}, though the records didn't show it: {missed.join(", ")}."
+  expect texts(@tab, ".overlooked") == if missed.is_empty() { [] } else { [note] }
+}
+
+fn Session.check(self) {
+  @check_findings()
+  @check_table()
+  @check_debrief()
+}
+
+// One of each step that can be taken in the middle of a drill, in any order.
+fn drawn_changes(edit rng: random.Rng) -> List<Step> {
+  var steps: List<Step> = [
+    :change_sensors(:toggle(1 + rng.below(20))),
+    :change_sensors(:set_range([250, 500, 1000, 2000][rng.below(4)])),
+    :change_sensors(if rng.below(2) == 0 { :every_floor } else { :as_installed }),
+    :set_limit([1, 50 + rng.below(300), 1 + rng.below(3000), 100_000][rng.below(4)]),
+    :set_limit_at(rng.below(21), rng.below(2) == 0),
+    :look_at(rng.below(21)),
+    :toggle_team(rng.below(21)),
+  ]
+
+  rng.shuffle(edit steps)
+  steps
+}
+
+// A step takes a third of a second, which is too slow for the 200 runs of a test with parameters.
+test "the page agrees with the records at each step, before the answer is shown and after" {
+  set_time_limit(120s)
+  seed = each(0..12)
+  var rng = random.new(seed)
+  var steps: List<Step> = [:choose_quake(Quake.all[seed % 3]), :choose_number(1 + rng.below(9999))]
+  steps += drawn_changes(edit rng)
+  for _ in 0..1 + seed % 4 { steps.push(:toggle_team(rng.below(21))) }
+  steps.push(:go_on)
+  steps += drawn_changes(edit rng)
+  steps.push(:go_on)
+
+  var session = Session()
+  for step in steps {
+    session.follow(step)
+    session.check()
+  }
+}

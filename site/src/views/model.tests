@@ -1,0 +1,110 @@
+// What the page should show, worked out slowly from the sensors' records. It calls none of the
+// rules that it's there to check, and spells out the labels for itself.
+import ../drill/quake { Quake, ground_shaking }
+import ../drill/sensors
+import ../drill/structure { respond }
+import ../rules/recording { Recording }
+import ../rules/tower { Floor }
+
+// All that a planner has chosen. It begins as the page does.
+pub data Choices {
+  quake: Quake = :beneath,
+  number: Int = 4,
+  limit: Int = 200,
+  floors: List<Floor> = [1, 2, 6, 11, 12, 15, 19],
+  range_gal: Int = 500,
+}
+
+pub data Row {
+  span: Int,
+  lower: Int,
+  upper: Int,
+  height: Int,
+  // How far the upper sensor was to the side of the lower, at each instant until either saturated.
+  shifts: List<Int>,
+  peak: Int,
+  at: Int,
+  true_lean: F64,
+}
+
+// The rows are in the ranking's order.
+pub data Model { limit: Int, recordings: List<Recording>, rows: List<Row> }
+
+pub fn Model.new(choices: Choices) -> Model {
+  truth = respond(ground_shaking(choices.quake, choices.number), choices.number)
+  recordings = sensors.record(truth, choices.floors, choices.range_gal, choices.number).recordings
+  var rows = List.filled_by(21, span => row_for(span, recordings, truth.peak_leans[span]))
+  rows.sort_by(row => (row.one_in(), row.span))
+  Model { limit: choices.limit, recordings, rows }
+}
+
+fn row_for(span: Int, recordings: [Recording], true_lean: F64) -> Row {
+  lower = recordings.last_where(recording => recording.floor <= span) else panic("no basement")
+  upper = recordings.first_where(recording => recording.floor > span) else panic("no roof")
+  var height = 0
+  for story in lower.floor..upper.floor {
+    height += if story == 0 { 5_000_000 } else if story == 1 { 6_000_000 } else { 4_000_000 }
+  }
+
+  var shifts = List<Int>(), peak = 0, at = 0
+  for instant in 0..6000 {
+    if is_clipped(lower, instant) or is_clipped(upper, instant) { break }
+    shift = upper.movement[instant] - lower.movement[instant]
+    shifts.push(shift)
+    if shift.abs() > peak { (peak, at) = (shift.abs(), instant) }
+  }
+
+  Row { span, lower: lower.floor, upper: upper.floor, height, shifts, peak, at, true_lean }
+}
+
+pub fn is_clipped(recording: Recording, instant: Int) -> Bool {
+  recording.shaking[instant].abs() >= recording.range
+}
+
+pub fn Model.row(self, span: Int) -> Row {
+  @rows.first_where(row => row.span == span) else panic("every span has a row")
+}
+
+pub fn floor_label(floor: Int) -> Text {
+  match floor { 0 => "B1"; 21 => "Roof"; else => "{floor}F" }
+}
+
+pub fn span_label(span: Int) -> Text { "{floor_label(span)}–{floor_label(span + 1)}" }
+
+pub fn time_label(instant: Int) -> Text { "{instant / 50}.{(instant % 50 * 2).zero_pad(2)} s" }
+
+pub fn Row.name(self) -> Text { span_label(@span) }
+
+pub fn Row.one_in(self) -> Int { @height / @peak }
+
+pub fn Row.ratio(self) -> F64 { F64(@peak) / F64(@height) }
+
+pub fn Row.is_estimate(self) -> Bool { @lower != @span or @upper != @span + 1 }
+
+pub fn Row.is_lower_bound(self) -> Bool { @shifts.size < 6000 }
+
+pub fn Row.figure(self) -> Text {
+  "{if @is_lower_bound() { "≥ " } else { "" }}1/{@one_in()}{if @is_estimate() { " est." } else { "" }}"
+}
+
+pub fn Row.true_figure(self) -> Text { "1/{(1.0 / @true_lean).floor().to_int_clamped()}" }
+
+pub fn Row.basis(self) -> Str {
+  if @is_estimate() and @is_lower_bound() { return "Estimate, lower bound" }
+  if @is_estimate() { "Estimate" } else if @is_lower_bound() { "Lower bound" } else { "Measured" }
+}
+
+pub table Verdict | label: Str {
+  over | "Over the limit"
+  not_ruled_out | "Can't be ruled out"
+  not_seen_over | "Not seen over"
+}
+
+pub fn Model.verdict(self, row: Row) -> Verdict {
+  if row.peak * @limit > row.height { return :over }
+  if row.is_lower_bound() { :not_ruled_out } else { :not_seen_over }
+}
+
+pub fn Model.rows_that_are(self, verdict: Verdict) -> List<Row> {
+  @rows.filter(row => @verdict(row) == verdict)
+}
