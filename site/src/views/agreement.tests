@@ -3,8 +3,8 @@ import random
 import test_tabs { BrowserTab, css, open_tab }
 import ../drill/quake { Quake }
 import ../rules/tower { Floor, Span, occupant }
-import ./model { Choices, Model, Verdict, floor_label, is_clipped, span_label, time_label }
-import ./steps { enter, enter_limit, number, texts }
+import ./model { Choices, Model, Peak, Verdict, floor_label, span_label, time_label }
+import ./steps { enter, enter_limit, number, path_points, texts }
 
 with test_tabs
 
@@ -192,9 +192,71 @@ fn Session.check_debrief(self) {
   expect texts(@tab, ".overlooked") == if missed.is_empty() { [] } else { [note] }
 }
 
+fn Session.check_bars(self) {
+  expect texts(@tab, ".peak") == @model.rows.map(row => row.figure())
+  limit_length =
+    number(@tab, ".profile .limit", "x1") - number(@tab, ".peak[data-span='0'] .bar", "x")
+  for row in @model.rows {
+    bar = ".peak.standing-{@model.verdict(row).name}[data-span='{row.span}']"
+    expect texts(@tab, bar) == [row.figure()]
+    expect @tab.count(css("{bar} .estimate")) == Int(row.is_estimate())
+    expect @tab.count(css("{bar} .arrow")) == Int(row.is_lower_bound())
+    limits = row.ratio() * F64(@model.limit)
+    expect (number(@tab, "{bar} .bar", "width") / limit_length).is_near(limits, 1e-6 * limits)
+  }
+}
+
+// A story is colored by its two floors at the playhead, and not by its peak.
+fn Session.check_stories(self) {
+  expect texts(@tab, ".sketch h2") == ["The tower at {time_label(@now)}"]
+  for row in @model.rows {
+    classes = @tab.attribute(css(".story[data-span='{row.span}']"), "class") else panic("no story")
+    shift = row.shifts.get(@now)
+    expect classes.contains("unknown") == (shift is none)
+    expect classes.contains("over")
+      == (shift is some(known) and known.abs() * @model.limit > row.height)
+  }
+}
+
+fn Session.check_lean_trace(self) {
+  row = @model.row(@span)
+  expect texts(@tab, ".lean-lane .name small, .lean-lane .figure b, .lean-lane .limit-label")
+    == [row.name(), row.figure(), "Limit 1/{@model.limit}"]
+  expect @tab.count(css(".lean-lane .unknown")) == Int(row.is_lower_bound())
+
+  // Whichever of the peak and the limit is further is drawn at 870, and up is negative.
+  scale = 870.0 / max(row.ratio(), 1.0 / F64(@model.limit))
+  limit_y = path_points(@tab, ".lean-lane .limit").map(point => F64(point.1))
+  expect limit_y.size == 2 and limit_y[0] == -limit_y[1]
+  expect limit_y[1].is_near(scale / F64(@model.limit), 1.0)
+
+  // The 6,000 instants are drawn across 10,000 units.
+  drawn = path_points(@tab, ".lean-lane .ink").map(((x, y)) => ((x * 6 + 5) / 10, F64(y)))
+  expect drawn.any(((instant, _)) => instant == row.at)
+  expect drawn[drawn.size - 1].0 >= row.shifts.size - 10
+  for (instant, y) in drawn {
+    expect y.is_near(-scale * F64(row.shifts[instant]) / F64(row.height), 1.0)
+  }
+}
+
+// The cursors stay where they begin, at 20 s and 80 s.
+fn Session.check_shaking(self) {
+  peaks = @model.recordings.map(recording => Peak(recording, 1000, 4000))
+  expect texts(@tab, ".sensor-lane .name") == peaks.reversed().map(peak => floor_label(peak.floor))
+  expect texts(@tab, ".sensor-lane .figure") == peaks.reversed().map(peak => peak.figure)
+
+  hardest = peaks.filter(peak => peaks.all(other => other.milligal <= peak.milligal))
+  place = if hardest.size == 1 { floor_label(hardest[0].floor) } else { "{hardest.size} floors" }
+  expect texts(@tab, ".measurements dd") == ["60.00 s", "{hardest[0].figure} ({place})"]
+}
+
 fn Session.check(self) {
   @check_findings()
   @check_table()
+  @check_bars()
+  @check_stories()
+  @check_lean_trace()
+  @check_shaking()
   @check_debrief()
 }
 

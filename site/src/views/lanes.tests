@@ -1,17 +1,11 @@
 import test_tabs { BrowserTab, css, open_tab }
-import ./steps { texts }
+import ./steps { path_points, texts }
 
 with test_tabs
 
 // The point of a path that's furthest from its middle line, as its x and its distance.
 fn furthest_point(tab: BrowserTab, selector: Str) -> (Int, Int)? {
-  path = try tab.attribute(css(selector), "d")
-  points = (try path.strip_prefix("M")).split(' ').list().filter_map(point => {
-    (x, y) = point.cut(',')
-    (try x.to_int(), (try y?.to_int()).abs())
-  })
-
-  points.max_by(point => point.1)
+  path_points(tab, selector).map(((x, y)) => (x, y.abs())).max_by(point => point.1)
 }
 
 test "each sensor has a trace, from the roof down, on one scale" {

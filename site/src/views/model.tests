@@ -57,7 +57,7 @@ fn row_for(span: Int, recordings: [Recording], true_lean: F64) -> Row {
   Row { span, lower: lower.floor, upper: upper.floor, height, shifts, peak, at, true_lean }
 }
 
-pub fn is_clipped(recording: Recording, instant: Int) -> Bool {
+fn is_clipped(recording: Recording, instant: Int) -> Bool {
   recording.shaking[instant].abs() >= recording.range
 }
 
@@ -107,4 +107,18 @@ pub fn Model.verdict(self, row: Row) -> Verdict {
 
 pub fn Model.rows_that_are(self, verdict: Verdict) -> List<Row> {
   @rows.filter(row => @verdict(row) == verdict)
+}
+
+pub data Peak { floor: Int, milligal: Int, figure: Text }
+
+// A sensor's hardest shaking from one instant to another. In a quake that's always over 10 gal, so
+// it's shown as a whole number.
+pub fn Peak.new(recording: Recording, from: Int, to: Int) -> Peak {
+  var milligal = 0, bound = ""
+  for instant in from..=to {
+    milligal = max(milligal, recording.shaking[instant].abs())
+    if is_clipped(recording, instant) { bound = "≥ " }
+  }
+
+  Peak { floor: recording.floor, milligal, figure: "{bound}{(milligal + 500) / 1000} gal" }
 }

@@ -14,6 +14,15 @@ pub fn number(tab: BrowserTab, selector: Str, attribute: Str) -> F64 {
   tab.attribute(css(selector), attribute)?.to_float() else panic("that isn't a number")
 }
 
+// The points that an SVG path gives as x,y.
+pub fn path_points(tab: BrowserTab, selector: Str) -> List<(Int, Int)> {
+  path = tab.attribute(css(selector), "d") else panic("that isn't a path")
+  path.replace("M", "").split(' ').list().filter_map(point => {
+    (x, y) = point.cut(',')
+    (try x.to_int(), try y?.to_int())
+  })
+}
+
 pub fn pixels_across(tab: BrowserTab, fraction: F64) -> F64 {
   fraction * tab.bounding_box(css("#scrubber")).width
 }
