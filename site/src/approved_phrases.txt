@@ -1,0 +1,128 @@
+// Every phrase that the page shows on the tour in never_safe.tests. Before you add one, ask whether
+// a planner could take it to mean that the building is safe. A # stands for a number or a floor.
+
+// The masthead and the sensors
+How the Building Swayed
+A drill with made-up records.
+A moderate quake at sea, which rattles the tower.
+A short, violent jolt from right below the city.
+A distant giant, whose slow waves match the tower's own sway.
+Off Ibaraki
+Under Tokyo
+Nankai Trough
+Drill no.
+Sensors
+Help
+Record the same quake with other sensors
+A span is measured only if it has a sensor on both of its floors. The basement and the roof always have one.
+They saturate at
+# spans measured, # estimated. # sensors saturated.
+# spans measured, # estimated. # sensor saturated.
+Every floor
+As installed
+Done
+
+// The findings and the rhythm
+# spans leaned past #
+# spans may have leaned past #
+No span was seen to lean past #
+Lean limit: # in
+Enter a whole number from # to #. The limit is still #.
+Over the limit
+Can't be ruled out
+The furthest lean on record is #, at #.
+The furthest lean on record is # est., at #.
+An estimate is an average, so a single story may have leaned more.
+These records say where to look first. They can't show that the building is safe.
+Choose where to send your teams
+Each sway now takes #% longer
+That suggests it lost about #% of its stiffness.
+No clear change in its rhythm
+Under #% may be noise. One cracked story can hide in that.
+Before # s After # s
+
+// The sketch and the traces
+The tower at # s
+Sway drawn #
+Limit #
+Peak
+Roof
+# est.
+# gal
+# s
+Sensor
+Saturated
+Measured
+Estimate
+Lower bound
+Play
+Pause
+From the first tremor
+Shaking
+With drift
+Movement
+Drag across the traces to bend the tower.
+Acceleration, as it was recorded. Each trace spans # gal.
+Integrated as it is, a sensor's tiny error walks the floor away. Each trace spans # cm.
+Where each floor was, with the drift removed. Each trace spans # cm.
+Peak, A–B
+Unknown after the sensor saturated
+Lean
+overall peak
+Rhythm Period # s at # s
+Rhythm Period Unclear at # s
+A B A to B # s
+Peak shaking between them # gal
+(# floors)
+Time one sway
+
+// The ranking
+Where to look first
+A lean of # is # cm sideways in a # m story. A smaller second number is worse.
+Team Rank Span Used for Peak lean At Basis From sensors Standing
+Estimate, lower bound
+# and #
+Not seen over
+Vault
+Banking hall
+Client rooms
+Data center
+Settlements
+Call center
+Canteen
+Dealing room
+Lending
+Risk and audit
+Executive offices
+Machine room
+
+// The teams and the answer
+Your first three teams
+Tick spans in the table to send them. An estimate is an average over several stories, so it can hide one that did much worse.
+Waiting for orders
+Show what really happened
+It really leaned #.
+You reached # of the # that leaned furthest
+Reached
+Missed
+Really #, and read as #
+Really over #, though the records didn't show it:
+Next drill
+
+// Help
+How to read this page
+Close
+Lean: How far one floor was to the side of another at the same instant, over the height between them.
+Even a measured lean can be off by #% and a third of a millimeter, so one that's just under the limit may really be over it.
+Estimate (est.): The span lacks a sensor on its floor or its ceiling, so it gets the average lean between the nearest two. It may have leaned more.
+Lower bound (≥): A sensor was shaken beyond its range. The lean counts only the time before that, so the real peak may be far higher.
+Rhythm: The time that the tower itself takes for one sway. Each dot is fitted to ten seconds, and is left out where the fit is poor or a sensor saturated.
+Gal: An acceleration of # cm/s². Gravity is # gal.
+Getting around
+Drag across the traces, or use the arrow keys there. Pinch or Ctrl-scroll to zoom, and Shift-drag to pan. Click a span anywhere to jump to its peak.
+Play or pause P
+Put cursor A at the playhead A
+Put cursor B at the playhead B
+Zoom in I
+Zoom out O
+Show the whole record W

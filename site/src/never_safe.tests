@@ -1,0 +1,135 @@
+// The page never declares the building safe. No list has every way of saying that, so the page may
+// only show phrases that someone has read. The source is searched too, for the screens that the
+// tour can't reach and for what only a screen reader says.
+import test_tabs { BrowserTab, css, open_tab }
+import ./views/steps { enter_limit, texts }
+
+const caution = "They can't show that the building is safe."
+
+const approved_text: Str = embed "approved_phrases.txt"
+const app_source = embed "app.stet"
+const drill_sources = embed "drill/"
+const rules_sources = embed "rules/"
+const state_sources = embed "state/"
+const views_sources = embed "views/"
+
+const reassurances = [
+  "safe", "safer", "safest", "safely", "safety", "secure", "sound", "stable", "intact", "undamaged",
+  "unharmed", "habitable", "healthy", "fine", "ok", "okay", "passed", "all clear", "no damage",
+  "no danger", "no risk", "no need", "within the limit", "within limits", "安全",
+]
+
+// Leaves out numbers, floors such as 12F, and punctuation. A tick mark or an emoji is a word.
+fn words_of(text: Str) -> List<Text> {
+  var plain: Text = text
+  for mark in `. , : ; ! ? ( ) { } < > = " / # % - – ± × ≥`.words() {
+    plain = plain.replace(mark, " ")
+  }
+
+  var words = List<Text>()
+  for word in plain.words() {
+    if not word.bytes.any(byte => byte.is_digit()) { words.push(word) }
+  }
+
+  words
+}
+
+fn uncommented_lines(text: Str) -> List<Str> {
+  text.lines().filter(line => not line.is_blank() and not line.trim().starts_with("//"))
+}
+
+fn is_reassuring(text: Str) -> Bool {
+  words = " {words_of(text.replace(caution, "").lower_ascii()).join(" ")} "
+  reassurances.any(phrase => words.contains(" {phrase} "))
+}
+
+test is_reassuring {
+  `<p title="All clear!">`                     => true
+  "The building is safe."                      => true
+  "They can't show that the building is safe." => false
+  "No clear change in its rhythm"              => false
+}
+
+test "the source has no reassuring words, outside its comments" {
+  var files: List<(Str, [u8])> = [("app.stet", app_source)]
+  for file in drill_sources { files.push(file) }
+  for file in rules_sources { files.push(file) }
+  for file in state_sources { files.push(file) }
+  for file in views_sources { files.push(file) }
+  files.retain(((name, _)) => not name.ends_with(".tests"))
+
+  expect files.count(((_, bytes)) => bytes.contains(caution)) == 1
+  for (name, bytes) in files {
+    source = bytes.utf8() else panic("{name} isn't text")
+    expect uncommented_lines(source).filter(line => is_reassuring(line)) == []
+  }
+}
+
+expect uncommented_lines(approved_text).filter(line => is_reassuring(line)) == []
+
+type Tour { tab: BrowserTab, approved: List<List<Text>>, seen: Set<Text> = Set() }
+
+// Reads the whole page as one approved phrase after another.
+fn Tour.read_page(edit self) {
+  expect @tab.has_text(css(".findings"), caution)
+  words = words_of("{@tab.title()} {texts(@tab, "body").join(" ")}")
+  var at = 0
+  while at < words.size {
+    fitting = @approved.filter(phrase => words[at..min(at + phrase.size, words.size)] == phrase)
+    longest = fitting.max_by(phrase => phrase.size)
+      else panic("this isn't approved: {words[at..min(at + 12, words.size)].join(" ")}")
+    @seen.add(longest.join(" "))
+    at += longest.size
+  }
+}
+
+fn Tour.click(edit self, target: Str) {
+  @tab.click(target)
+  @read_page()
+}
+
+fn Tour.try_limits(edit self) {
+  for limit in ["1", "200", "none", "100000"] {
+    enter_limit(@tab, limit)
+    @read_page()
+  }
+}
+
+// The limits are tried before the answer is shown, and again with it.
+fn Tour.rehearse(edit self) {
+  @try_limits()
+  @click("Send a team to 13F–14F")
+  @click("Show what really happened")
+  @try_limits()
+}
+
+test "every screen shows the caution, and only phrases that have been approved" with test_tabs {
+  set_time_limit(120s)
+  tab = open_tab("/")
+  var tour = Tour { tab, approved: uncommented_lines(approved_text).map(words_of) }
+  for target in ["Sensors", "Done", "With drift", "Movement", "Play", "Pause", "Help", "Close"] {
+    tour.click(target)
+  }
+
+  for quake in ["Under Tokyo", "Nankai Trough", "Off Ibaraki"] {
+    tour.click(quake)
+    tour.rehearse()
+  }
+
+  // This is the mildest page of all, where every span is measured and none is over.
+  for target in ["Next drill", "Sensors", "Every floor", "Done"] { tour.click(target) }
+  tour.rehearse()
+  enter_limit(tab, "200")
+  expect texts(tab, ".ranking td:nth-child(7)") == List<Text>.filled(21, "Measured")
+  expect texts(tab, ".ranking .standing") == List<Text>.filled(21, "Not seen over")
+  for target in ["Help", "Close", "Under Tokyo", "Sensors"] { tour.click(target) }
+
+  // And this is the blindest, where the sensors saturate.
+  tab.type("They saturate at", "±250 gal")
+  tour.click("Done")
+  tour.rehearse()
+
+  // A phrase that's never seen means that the tour misses a screen, or that the list is stale.
+  expect tour.approved.map(phrase => phrase.join(" ")).filter(phrase => not tour.seen.has(phrase))
+    == []
+}
