@@ -15,8 +15,8 @@ fn press(event: PointerEvent) {
   if event.button != 0 { return }
   @pointers.press(event)
 
-  // A finger may be about to scroll or pinch.
-  if not event.touch { scrub_to(event.x / event.width) }
+  // A finger may be about to scroll or pinch, and a press with Shift to pan.
+  if not event.touch and not event.shift { scrub_to(event.x / event.width) }
 }
 
 fn drag(event: PointerEvent) {

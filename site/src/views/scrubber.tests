@@ -50,3 +50,26 @@ test "the wheel pans sideways, and otherwise leaves the traces alone" {
   tab.scroll_by(css("#scrubber"), pixels_across(tab, 0.52), 0.0)
   expect tab.value("First second") == "10"
 }
+
+test "a drag with Shift pans the traces along with the pointer, and leaves the playhead alone" {
+  (end, shown) = each((0.275, ("34", "55")), (0.825, ("23", "44")))
+  tab = open_tab("/")
+  tab.type("First second", "30")
+  tab.type("Last second", "50")
+  tab.key_down("shift")
+  point_across(tab, 0.5)
+  tab.pointer_down()
+  point_across(tab, end)
+  tab.pointer_up()
+  expect (tab.value("First second"), tab.value("Last second")) == shown
+  expect seconds_at(tab, "Time") == 32.5
+}
+
+test "a click with Shift still moves the playhead" {
+  tab = open_tab("/")
+  tab.key_down("shift")
+  point_across(tab, 0.5)
+  tab.pointer_down()
+  tab.pointer_up()
+  expect seconds_at(tab, "Time").is_near(60.0, pixel)
+}
