@@ -1,3 +1,4 @@
+import ../drill/answer_key { DrawnNumber }
 import ../drill/quake { Quake, ground_shaking }
 import ../drill/sensors
 import ../drill/structure { respond }
@@ -52,4 +53,20 @@ test "a quake that cracks the tower slows it" {
 
 test "a quiet start that's mostly quick vibrations still has a rhythm" {
   expect compare(simulated_beats(:offshore, 11))?.change() == :none_seen
+}
+
+// A story begins to crack at a lean of 1/300.
+test "any drill has a rhythm to compare, which changes only if the tower cracked" (
+  quake: Quake,
+  number: DrawnNumber,
+) {
+  response = respond(ground_shaking(quake, number), number)
+  has_cracked = response.peak_leans.any(lean => lean > 1.0 / 300.0)
+  for range_gal in sensors.ranges_gal {
+    [ground, top] =
+      sensors.record(response, [], range_gal, number).recordings else panic("there are two sensors")
+    found = compare(track(ground, top)) else panic("there's no rhythm")
+    expect found.before.is_near(2.135, 0.06)
+    expect found.change() == :none_seen or (has_cracked and found.change() == :slower)
+  }
 }
