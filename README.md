@@ -3,30 +3,43 @@
 A drill for a Japanese bank's contingency planners: after a quake, which floors do you inspect first? The page simulates a 20-story tower, records it with imperfect sensors, and works only from those records. It runs in the browser with no server, and saves nothing. It's written in Stet, whose pages are experimental.
 
     stet run --watch    # serves the page, and needs Node 22.15 or later
-    stet test           # some of the tests need Chromium
+    stet test --scripts # some of the tests need Chromium
     stet prove
 
 ## Using it
 
 1. Choose a quake and a drill number, and enter a lean limit. A number always gives the same records, and hides one weak story.
-2. Drag across the traces, or press Play, to bend the tower. The tabs show the recorded shaking, and the movement with its drift and without. Zoom with the slider, a pinch or Ctrl-scroll.
+2. Drag across the traces, or press Play, to bend the tower. The tabs show the recorded shaking, and the movement with its drift and without. Zoom with the slider, a pinch or Ctrl-scroll, and pan with Shift-drag.
 3. Drag cursors A and B to measure time and peak shaking. "Time one sway" puts them on two crests of the chosen span's lean.
 4. Tick three spans in the ranking to send your teams, and then see what really happened.
 5. Open Sensors to record the same quake with more sensors, or better ones.
 
 ## The rules that it keeps
 
-A span is the story between two neighboring floors. The proofs below are about the functions in site/src/rules. That the page draws their answers is only tested.
+A span is the story between two neighboring floors. The proofs are about the functions in site/src/rules and drill/plan.stet, and assume that those return. **They begin at each sensor's movement, and end at the lists and figures that the views are given.** That the movement is true to the tower, and that the page draws those answers, is only tested.
 
 | Rule | Proved | Only tested |
 |-|-|-|
-| Lean comes from two floors at the same instant | Each lean is the difference between the movements of the nearest sensors below and above at one instant, over the height between them. A span's peak is the largest of those. | The floors' heights, and deriving movement without drift. In nine drills with a sensor on every floor, each peak is within 8% plus 1/4000 of the simulation's own. |
-| A span without its own sensors is an estimate | A reading is an estimate just when its floor or its ceiling has no sensor, and its figure then ends in "est." | The table's Basis column, and the hollow bars. |
-| A saturated reading is a lower bound | A lean is labeled a lower bound just when one of its two sensors saturated, and a peak of shaking just when it covers a saturated sample. The figure then begins with "≥". A recording has no movement from its first saturated sample on. | That such a lean doesn't overstate the true one by more than the error above. |
-| Every span over the limit is listed | If the sensors around a span were out of line by more than the limit at any instant before either saturated, that span is in the list. A lower bound that isn't over is "Can't be ruled out". The ranking has all 21 spans, in the order of their figures. | Reading the limit that's typed. |
-| The page never declares the building safe | Nothing. | Each kind of quake is shown at three limits, and the page is searched for reassuring words. |
+| Lean comes from two floors at the same instant | Each lean is the difference between the movements of the nearest sensors below and above at one instant, over the height between them. A span's peak is the largest of those, and its figure 1/N is that peak, with N rounded down. | Deriving movement without drift. See "How close the readings are". |
+| A span without its own sensors is an estimate | A reading is an estimate just when its floor or its ceiling has no sensor. Its figure ends in "est.", and its basis begins with "Estimate", just when it is one. | The hollow bars, and that each view shows the figure with its label. |
+| A saturated reading is a lower bound | A lean is labeled a lower bound just when one of its two sensors saturated, and a peak of shaking just when it covers a saturated sample. A figure begins with "≥" just when it's a lower bound. A recording has no movement from its first saturated sample on. | That such a lean doesn't overstate the true one by more than the error below. The bars' arrows. |
+| Every span over the limit is listed | A span is listed as over just when the sensors around it were out of line by more than the limit, at some instant before either saturated. Any other is "Can't be ruled out" just when one of them saturated. The ranking has all 21 spans, placed in the order of their figures. | Reading the limit that's typed, for every limit. This rule is about the readings, so a span that's really over can go unlisted (see "Decisions and limits"). |
+| The page never declares the building safe | Nothing. | A tour of the page, with Help, Sensors, the debrief and the mildest findings, always finds the caution, and no phrase that isn't in site/src/approved_phrases.txt. Text that the tour doesn't show, such as a screen reader's labels, is only searched for a list of reassuring words. |
 
-It's also proved that a sensor's peak shaking is its largest sample in the time that's asked for, that the zoom stays inside the record, and that a plan has at most three teams. The simulation, the rhythm, the sketch, timing one sway and the debrief are only tested. The proofs assume that the functions return.
+It's also proved that a sensor's peak shaking is its largest sample in the time that's asked for, that its figure is that sample in gal, and that the hardest shaken floors are those with the highest peak. The zoom stays inside the record. A plan has at most three teams, and a tick changes no other span. The debrief's overlooked spans are just those that really went over and are on neither list.
+
+The simulation, the rhythm, the sketch, timing one sway, the gestures and the rest of the debrief are only tested. That a record has 6,000 samples, and that the sensors run in order from the basement to the roof, is checked at run time wherever the compiler can't prove it.
+
+**The page is held to a plain model** (views/model.tests) in twelve sessions of drawn drills, sensors and limits, which change both before the answer is shown and after. Each step reads back the findings, the table, the bars, the stories' colors, the lean's trace, the peaks of shaking and the debrief. The sessions come from fixed seeds, and don't zoom or move the cursors, which other tests do in one drill.
+
+## How close the readings are
+
+This is tested against the simulation's own answer, and not proved. `stet test` tries drawn drills and the hardest ones. slow/every_drill.sh tries all 29,997, with every pair of sensors at every range.
+
+- **A measured lean** is within 8% plus 0.33 mm of the true one. The 0.33 mm matters for the smallest leans, which can read half as much again. In Off Ibaraki drill 11, B1–1F leaned 0.6 mm and reads 42% high, because the sensors' zeros wander.
+- **An estimate** is within 10% plus 0.33 mm of the true average between its sensors.
+- **A lower bound** is no further than that above the true peak. Nor is it further than that below what had happened until a tenth of a second before a sensor saturated.
+- **The drift filter suits these sensors, and no others.** It needs a record that begins at rest and a zero that creeps slowly, and tests check that the drills have both. A sway of 10.13 cm that's there from the first sample, on a creep 300 times as fast, reads 16.78 cm after 80 s and is right after 200 s. On that creep alone it would be about 4% high.
 
 ## Decisions and limits
 
