@@ -36,7 +36,7 @@ The simulation, the rhythm, the sketch, timing one sway, the gestures and the re
 
 This is tested against the simulation's own answer, and not proved. `stet test` tries drawn drills and the hardest ones. slow/every_drill.sh tries all 29,997, with every pair of sensors at every range.
 
-- **A measured lean** is within 8% plus 0.33 mm of the true one. The 0.33 mm matters for the smallest leans, which can read half as much again. In Off Ibaraki drill 11, B1–1F leaned 0.6 mm and reads 42% high, because the sensors' zeros wander.
+- **A measured lean** is within 8% plus 0.33 mm of the true one. The 0.33 mm matters for the smallest leans, which can read half as much again. In Off Ibaraki drill 11, B1–1F leaned 0.76 mm and reads 42% high, because the sensors' zeros wander.
 - **An estimate** is within 10% plus 0.33 mm of the true average between its sensors.
 - **A lower bound** is no further than that above the true peak. Nor is it further than that below what had happened until a tenth of a second before a sensor saturated.
 - **The drift filter suits these sensors, and no others.** It needs a record that begins at rest and a zero that creeps slowly, and tests check that the drills have both. A sway of 10.13 cm that's there from the first sample, on a creep 300 times as fast, reads 16.78 cm after 80 s and is right after 200 s. On that creep alone it would be about 4% high.

@@ -66,7 +66,11 @@ pub fn Model.row(self, span: Int) -> Row {
 }
 
 pub fn floor_label(floor: Int) -> Text {
-  match floor { 0 => "B1"; 21 => "Roof"; else => "{floor}F" }
+  match floor {
+    0 => "B1"
+    21 => "Roof"
+    else => "{floor}F"
+  }
 }
 
 pub fn span_label(span: Int) -> Text { "{floor_label(span)}–{floor_label(span + 1)}" }
@@ -95,9 +99,9 @@ pub fn Row.basis(self) -> Str {
 }
 
 pub table Verdict | label: Str {
-  over | "Over the limit"
-  not_ruled_out | "Can't be ruled out"
-  not_seen_over | "Not seen over"
+  over            | "Over the limit"
+  not_ruled_out   | "Can't be ruled out"
+  not_seen_over   | "Not seen over"
 }
 
 pub fn Model.verdict(self, row: Row) -> Verdict {
