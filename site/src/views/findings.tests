@@ -51,3 +51,24 @@ test "after a mild quake, the findings still say where to begin" {
   expect texts(tab, ".findings h2") == ["No span was seen to lean past 1/200"]
   expect texts(tab, ".furthest")[0].contains("1/799 est., at 15F–16F. An estimate is an average")
 }
+
+// In the simulation, 3F–4F truly leans by 1/191.
+test "a measured span that reads just under the limit is still listed" {
+  tab = open_tab("/")
+  enter(tab, "Drill no.", "92")
+  tab.click("Sensors")
+  tab.click("Every floor")
+  tab.type("They saturate at", "±2000 gal")
+  tab.click("Done")
+  expect texts(tab, ".findings .standing-not_ruled_out .span").has("3F–4F 1/202")
+}
+
+test "a weak story that an estimate averages away is still listed" {
+  tab = open_tab("/")
+  tab.click("Nankai Trough")
+  enter(tab, "Drill no.", "2")
+  tab.click("Send a team to 3F–4F")
+  tab.click("Show what really happened")
+  expect texts(tab, ".teams small") == ["It really leaned 1/160."]
+  expect texts(tab, ".findings .standing-not_ruled_out .span").has("3F–4F 1/209 est.")
+}
