@@ -1,6 +1,7 @@
 // The simulation's own answer to a drill, and how far a reading may be from it.
 import ../rules/lean { Reading, read_span }
 import ../rules/network { Network }
+import ../rules/ranking { standing }
 import ../rules/sampling { per_second }
 import ../rules/tower { Floor, Span, basement, elevation_mm, roof }
 import ./quake { Quake, ground_shaking }
@@ -34,11 +35,23 @@ fn AnswerKey.furthest_mm(self, lower: Int, upper: Int, count: Int) -> F64 {
   10.0 * furthest
 }
 
+// Whether a span is on neither list, at the loosest limit that it really went over.
+fn AnswerKey.goes_unlisted(self, reading: Reading) -> Bool {
+  limit = (1.0 / @response.peak_leans[reading.span]).floor().to_int_clamped() + 1
+  standing(reading, limit) == :not_seen_over
+}
+
 // What's wrong with a span's reading, if anything. An estimate answers for the average between its
 // two sensors.
 fn AnswerKey.fault(self, network: Network, span: Span) -> Text? {
   reading = read_span(network, span)
   (lower, upper) = (network.below(span), network.above(span))
+  for sharing in lower.floor..upper.floor {
+    if @goes_unlisted(Reading { ..reading, span: sharing }) {
+      return "floors {lower.floor} and {upper.floor} leave span {sharing} unlisted"
+    }
+  }
+
   height_mm = F64(elevation_mm(upper.floor) - elevation_mm(lower.floor))
   read_mm = reading.lean.ratio().abs() * height_mm
   true_mm = if reading.is_estimate {

@@ -26,7 +26,7 @@ test "however badly the sensors saturate, a lower bound doesn't overstate the tr
   expect key.faults(every_floor, range_gal) == []
 }
 
-test "in any drill, every lean, estimate and lower bound is close to the true one" (
+test "in any drill, every reading is close to the true lean, and no span that's over goes unlisted" (
   quake: Quake,
   number: DrawnNumber,
 ) {
@@ -35,7 +35,7 @@ test "in any drill, every lean, estimate and lower bound is close to the true on
 
 // A search of all the drills found these, which have the largest errors or the smallest lean. A
 // small loss of accuracy shows here first.
-test "so are those of the hardest drills" {
+test "the same goes for the hardest drills" {
   (quake, number) = each(
     (Quake.offshore, 6674),
     (Quake.offshore, 7562),

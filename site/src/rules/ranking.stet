@@ -91,7 +91,26 @@ pub proof fn no_blind_span_is_dropped(
     or (any listed in spans_that_are(:not_ruled_out, readings, limit) { listed.span == span })
 }
 
-// A third is a team that's wasted. A span is listed as over only if its sensors really were too far
+// A third is a span that's passed over because its sensors read low, or averaged it with others. If
+// it really shifted by more than the limit allows, and they saw 92% of that less 0.33 mm, it's on
+// one of the two lists.
+pub proof fn no_understated_span_is_dropped(
+  network: Network,
+  limit: Limit,
+  span: Span,
+  true_shift: Int,
+) {
+  spec reading = read_span(network, span)
+  spec readings = rank(network)
+
+  require true_shift * limit > (elevation_mm(span + 1) - elevation_mm(span)) * 1000
+  require 100 * reading.lean.shift.abs() >= 92 * true_shift - 33_000
+
+  claim spans_that_are(:over, readings, limit).has(reading)
+    or spans_that_are(:not_ruled_out, readings, limit).has(reading)
+}
+
+// The last is a team that's wasted. A span is listed as over only if its sensors really were too far
 // out of line, at the instant that's given for it.
 pub proof fn no_span_is_listed_for_nothing(network: Network, limit: Limit, listed: Reading) {
   spec below = network.below(listed.span)
