@@ -23,10 +23,10 @@ A span is the story between two neighboring floors. The proofs are about the fun
 | Lean comes from two floors at the same instant | Each lean is the difference between the movements of the nearest sensors below and above at one instant, over the height between them. A span's peak is the largest of those, and its figure 1/N is that peak, with N rounded down. | Deriving movement without drift. See "How close the readings are". |
 | A span without its own sensors is an estimate | A reading is an estimate just when its floor or its ceiling has no sensor. Its figure ends in "est.", and its basis begins with "Estimate", just when it is one. | The hollow bars, and that each view shows the figure with its label. |
 | A saturated reading is a lower bound | A lean is labeled a lower bound just when one of its two sensors saturated, and a peak of shaking just when it covers a saturated sample. A figure begins with "≥" just when it's a lower bound. A recording has no movement from its first saturated sample on. | That such a lean doesn't overstate the true one by more than the error below. The bars' arrows. |
-| Every span over the limit is listed | A span is listed as over just when the sensors around it were out of line by more than the limit, at some instant before either saturated. Any other is "Can't be ruled out" just when one of them saturated. The ranking has all 21 spans, placed in the order of their figures. | Reading the limit that's typed, for every limit. This rule is about the readings, so a span that's really over can go unlisted (see "Decisions and limits"). |
+| Every span over the limit is listed | A span is listed as over just when the sensors around it were out of line by more than the limit, at some instant before either saturated. Any other is "Can't be ruled out" just when one of them saturated, or their furthest shift, with the most that it can read low by, would put that one story over. The ranking has all 21 spans, placed in the order of their figures. | Reading the limit that's typed, for every limit. That no shift reads lower than is allowed for, so that a span that really went over is always on one of the two lists. |
 | The page never declares the building safe | Nothing. | A tour of the page, with Help, Sensors, the debrief and the mildest findings, always finds the caution, and no phrase that isn't in site/src/approved_phrases.txt. Text that the tour doesn't show, such as a screen reader's labels, is only searched for a list of reassuring words. |
 
-It's also proved that a sensor's peak shaking is its largest sample in the time that's asked for, that its figure is that sample in gal, and that the hardest shaken floors are those with the highest peak. The zoom stays inside the record. A plan has at most three teams, and a tick changes no other span. The debrief's overlooked spans are just those that really went over and are on neither list.
+It's also proved that a sensor's peak shaking is its largest sample in the time that's asked for, that its figure is that sample in gal, and that the hardest shaken floors are those with the highest peak. The zoom stays inside the record. A plan has at most three teams, and a tick changes no other span. The debrief's overlooked spans are just those that really went over and didn't read as over.
 
 The simulation, the rhythm, the sketch, timing one sway, the gestures and the rest of the debrief are only tested. That a record has 6,000 samples, and that the sensors run in order from the basement to the roof, is checked at run time wherever the compiler can't prove it.
 
@@ -36,6 +36,7 @@ The simulation, the rhythm, the sketch, timing one sway, the gestures and the re
 
 This is tested against the simulation's own answer, and not proved. `stet test` tries drawn drills and the hardest ones. slow/every_drill.sh tries all 29,997, with every pair of sensors at every range.
 
+- **A span that really went over the limit** is listed as over or as "Can't be ruled out", whatever the limit.
 - **A measured lean** is within 8% plus 0.33 mm of the true one. The 0.33 mm matters for the smallest leans, which can read half as much again. In Off Ibaraki drill 11, B1–1F leaned 0.76 mm and reads 42% high, because the sensors' zeros wander.
 - **An estimate** is within 10% plus 0.33 mm of the true average between its sensors.
 - **A lower bound** is no further than that above the true peak. Nor is it further than that below what had happened until a tenth of a second before a sensor saturated.
@@ -44,8 +45,8 @@ This is tested against the simulation's own answer, and not proved. `stet test` 
 ## Decisions and limits
 
 - **A saturated sensor's movement stops where it saturates.** Integrating a clipped record can give too much as easily as too little, so going on wouldn't give a lower bound. The bound can therefore be far below the true peak.
-- **An estimate is the average between two sensors,** so the spans between them share a figure and a rank, and one of them may really be over the limit when the average isn't. The debrief names those. Where an estimate is also a lower bound, it's a bound on that average.
-- **A measured span can really be over the limit and go unlisted.** The list goes by the readings, and a reading can be low by 8% plus 0.33 mm. At a limit of 1/200, a measured span that really leaned 1/180 or more is always listed, and one between the two may not be. In Under Tokyo drill 92, with every floor at ±2000 gal, 3F–4F reads 1/202 and really leaned 1/191. Help warns of this, and the debrief names such spans.
+- **An estimate is the average between two sensors,** so the spans between them share a figure and a rank. Any one of them may have taken the whole shift, so an estimate of 1/799 over four stories can't be ruled out at a limit of 1/200. Where an estimate is also a lower bound, it's a bound on that average.
+- **A span that reads just under the limit can't be ruled out,** since a reading can be low by 8% plus 0.33 mm. At a limit of 1/200, that's a measured 4 m story that reads from 1/200 to 1/221. The debrief names the spans that really went over and didn't read so.
 - **A lean that equals the limit isn't over it.** The N of 1/N is rounded down, so the figure always agrees with the list.
 - **The rhythm** is fitted to ten seconds of the roof's and the basement's records at a time. It has gaps where the fit is poor or a sensor saturated. "Before" and "after" are the medians of the first and last 20 seconds, and a change that rounds to under 3% isn't called one.
 - The tower sways in one direction, never twists and keeps no permanent tilt. The quakes are made up, and only named after real places. This is for rehearsal, and not for assessing a real building.

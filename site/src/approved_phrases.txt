@@ -116,6 +116,8 @@ Lean: How far one floor was to the side of another at the same instant, over the
 Even a measured lean can be off by #% and a third of a millimeter, so one that's just under the limit may really be over it.
 Estimate (est.): The span lacks a sensor on its floor or its ceiling, so it gets the average lean between the nearest two. It may have leaned more.
 Lower bound (≥): A sensor was shaken beyond its range. The lean counts only the time before that, so the real peak may be far higher.
+Can't be ruled out: The span didn't read as over the limit, but may be.
+A sensor saturated, or the lean is too close to call, or it's an estimate that would be over if one story took the whole shift.
 Rhythm: The time that the tower itself takes for one sway. Each dot is fitted to ten seconds, and is left out where the fit is poor or a sensor saturated.
 Gal: An acceleration of # cm/s². Gravity is # gal.
 Getting around

@@ -1,6 +1,5 @@
 // Where the inspection teams go first, and how that compares with what really happened.
 import ../rules/lean { Limit, Reading }
-import ../rules/ranking { spans_that_are }
 import ../rules/tower { Span }
 import ./structure { Response }
 
@@ -28,16 +27,14 @@ pub fn truly_worst(truth: Response, readings: [Reading]) -> List<Reading> {
   readings.sorted_by(reading => -truth.peak_leans[reading.span])[..team_count]
 }
 
-// The spans that really went over the limit, though the records raised no alarm about them.
+// The spans that really went over the limit, though they didn't read as over it.
 pub fn overlooked(truth: Response, readings: [Reading], limit: Limit) -> List<Reading> {
-  // A span that really went over is either in the findings or owned up to here.
+  // A span that really went over is either listed as over or owned up to here.
   claim every reading in readings {
     result.has(reading)
-      == (truth.peak_leans[reading.span] * F64(limit) > 1.0
-        and not reading.lean.is_over(limit)
-        and not reading.is_lower_bound)
+      == (truth.peak_leans[reading.span] * F64(limit) > 1.0 and not reading.lean.is_over(limit))
   }
 
-  quiet = spans_that_are(:not_seen_over, readings, limit)
-  quiet.filter(reading => truth.peak_leans[reading.span] * F64(limit) > 1.0)
+  under = readings.filter(reading => not reading.lean.is_over(limit))
+  under.filter(reading => truth.peak_leans[reading.span] * F64(limit) > 1.0)
 }

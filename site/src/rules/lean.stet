@@ -87,6 +87,19 @@ pub data Reading {
   is_lower_bound: Bool,
 }
 
+// A shift can read low by this much of the true one, and these micrometers more.
+const error_percent = 8
+const error_shift = 330
+
+// Whether the span could be over the limit, going by a reading that may be low. An estimate doesn't
+// say how the stories between its sensors shared the shift, so any one of them may have taken it
+// all.
+pub fn Reading.may_be_over(self, limit: Limit) -> Bool {
+  story_height = (elevation_mm(@span + 1) - elevation_mm(@span)) * 1000
+  @is_lower_bound
+    or 100 * (@lean.shift.abs() + error_shift) * limit > (100 - error_percent) * story_height
+}
+
 pub fn read_span(network: Network, span: Span) -> Reading {
   spec below = network.below(span)
   spec above = network.above(span)

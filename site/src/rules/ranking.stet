@@ -17,11 +17,15 @@ pub fn standing(reading: Reading, limit: Limit) -> Standing {
   // A saturated sensor never makes a span look as if it stayed under the limit.
   claim if reading.is_lower_bound { result != :not_seen_over }
 
-  // Nor is doubt cast on a span whose sensors saw the whole quake.
-  claim if result == :not_ruled_out { reading.is_lower_bound }
+  // Where the sensors saw the whole quake, doubt is cast only if their shift, with the most that it
+  // can read low by, would put this one story over.
+  claim if result == :not_ruled_out and not reading.is_lower_bound {
+    (100 * reading.lean.shift.abs() + 33_000) * limit
+      > 92 * (elevation_mm(reading.span + 1) - elevation_mm(reading.span)) * 1000
+  }
 
   if reading.lean.is_over(limit) { return :over }
-  if reading.is_lower_bound { :not_ruled_out } else { :not_seen_over }
+  if reading.may_be_over(limit) { :not_ruled_out } else { :not_seen_over }
 }
 
 // Every span's reading, with the furthest lean first. In a tie, the lower span comes first.
@@ -110,8 +114,8 @@ pub proof fn no_understated_span_is_dropped(
     or spans_that_are(:not_ruled_out, readings, limit).has(reading)
 }
 
-// The last is a team that's wasted. A span is listed as over only if its sensors really were too far
-// out of line, at the instant that's given for it.
+// The last is a team that's wasted. A span is listed as over only if its sensors really were too
+// far out of line, at the instant that's given for it.
 pub proof fn no_span_is_listed_for_nothing(network: Network, limit: Limit, listed: Reading) {
   spec below = network.below(listed.span)
   spec above = network.above(listed.span)

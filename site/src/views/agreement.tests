@@ -185,9 +185,11 @@ fn Session.check_debrief(self) {
   expect texts(@tab, ".worst small")
     == worst.map(row => "Really {row.true_figure()}, and read as {row.figure()}")
 
-  missed = @model.rows_that_are(:not_seen_over)
-    .filter(row => row.true_lean > 1.0 / F64(@model.limit))
-    .map(row => row.name())
+  really_over = @model.rows.filter(row => row.true_lean > 1.0 / F64(@model.limit))
+  listed = texts(@tab, ".findings .span b")
+  expect really_over.all(row => listed.has(row.name()))
+
+  missed = really_over.filter(row => @model.verdict(row) != :over).map(row => row.name())
   note = "Really over 1/{@model.limit}, though the records didn't show it: {missed.join(", ")}."
   expect texts(@tab, ".overlooked") == if missed.is_empty() { [] } else { [note] }
 }

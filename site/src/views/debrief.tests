@@ -37,7 +37,7 @@ test "the next drill begins with no plan and no answer" {
   expect tab.count(css(".waiting")) == 3 and tab.count(css(".worst")) == 0
 }
 
-test "a measured span can really be over the limit and go unlisted, and the answer says so" {
+test "a measured span can really be over the limit and read under it, and the answer says so" {
   tab = open_tab("/")
   enter(tab, "Drill no.", "92")
   tab.click("Sensors")
@@ -45,7 +45,7 @@ test "a measured span can really be over the limit and go unlisted, and the answ
   tab.type("They saturate at", "±2000 gal")
   tab.click("Done")
   expect texts(tab, ".peak[data-span='3']") == ["1/202"]
-  expect not texts(tab, ".findings .span b").has("3F–4F")
+  expect not texts(tab, ".findings .standing-over .span b").has("3F–4F")
   tab.click("Send a team to 3F–4F")
   tab.click("Show what really happened")
   expect texts(tab, ".teams small") == ["It really leaned 1/191."]

@@ -1,4 +1,4 @@
-// Every span that's over the limit, and every one that a saturated sensor leaves in doubt.
+// Every span that's over the limit, and every one that the records leave in doubt.
 import ../rules/lean { Reading, parse_limit }
 import ../rules/ranking { Standing, spans_that_are }
 import ../rules/tower { span_name }

@@ -4,14 +4,18 @@ import ./steps { enter, enter_limit, texts }
 with test_tabs
 
 // In the simulation, these four spans truly lean by 1/143, 1/141, 1/143 and 1/150.
-test "the spans over the limit are listed, and those that a saturated sensor hides" {
+test "the spans over the limit are listed, and those that an estimate or saturation hides" {
   tab = open_tab("/")
   enter_limit(tab, "160")
   expect texts(tab, ".findings h2") == ["4 spans leaned past 1/160"]
   expect texts(tab, ".findings .standing-over .span")
     == ["12F–13F 1/144 est.", "13F–14F 1/144 est.", "14F–15F 1/144 est.", "11F–12F 1/152"]
-  expect texts(tab, ".findings .standing-not_ruled_out .span")
-    == ["19F–20F ≥ 1/497 est.", "20F–Roof ≥ 1/497 est."]
+  expect texts(tab, ".findings .standing-not_ruled_out .span") == [
+    "15F–16F 1/177 est.", "16F–17F 1/177 est.", "17F–18F 1/177 est.", "18F–19F 1/177 est.",
+    "2F–3F 1/187 est.", "3F–4F 1/187 est.", "4F–5F 1/187 est.", "5F–6F 1/187 est.",
+    "6F–7F 1/223 est.", "7F–8F 1/223 est.", "8F–9F 1/223 est.", "9F–10F 1/223 est.",
+    "10F–11F 1/223 est.", "19F–20F ≥ 1/497 est.", "20F–Roof ≥ 1/497 est.",
+  ]
 }
 
 test "a tight limit lists all 21 spans, and a loose one still lists those in doubt" {
@@ -19,7 +23,9 @@ test "a tight limit lists all 21 spans, and a loose one still lists those in dou
   enter_limit(tab, "1000")
   expect texts(tab, ".findings .standing-over .span").size == 21
   enter_limit(tab, "144")
-  expect texts(tab, ".findings h2") == ["2 spans may have leaned past 1/144"]
+  expect texts(tab, ".findings h2") == ["19 spans may have leaned past 1/144"]
+  enter_limit(tab, "30")
+  expect texts(tab, ".findings h2") == ["2 spans may have leaned past 1/30"]
   expect texts(tab, ".findings .span b") == ["19F–20F", "20F–Roof"]
 }
 
@@ -48,7 +54,11 @@ test "a drill's number brings back the same findings" {
 test "after a mild quake, the findings still say where to begin" {
   tab = open_tab("/")
   tab.click("Off Ibaraki")
-  expect texts(tab, ".findings h2") == ["No span was seen to lean past 1/200"]
+
+  // 1/799 over four stories is 2 cm, which would be 1/200 in one.
+  expect texts(tab, ".findings h2") == ["4 spans may have leaned past 1/200"]
+  enter_limit(tab, "150")
+  expect texts(tab, ".findings h2") == ["No span was seen to lean past 1/150"]
   expect texts(tab, ".furthest")[0].contains("1/799 est., at 15F–16F. An estimate is an average")
 }
 

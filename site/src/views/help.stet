@@ -22,6 +22,10 @@ pub view Help(on.close) {
         "A sensor was shaken beyond its range. The lean counts only the time before that, so "
         "the real peak may be far higher."
       </Term>
+      <Term name="Can't be ruled out">
+        "The span didn't read as over the limit, but may be. A sensor saturated, or the lean is too "
+        "close to call, or it's an estimate that would be over if one story took the whole shift."
+      </Term>
       <Term name="Rhythm">
         "The time that the tower itself takes for one sway. Each dot is fitted to ten seconds, "
         "and is left out where the fit is poor or a sensor saturated."

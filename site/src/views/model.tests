@@ -42,9 +42,7 @@ fn row_for(span: Int, recordings: [Recording], true_lean: F64) -> Row {
   lower = recordings.last_where(recording => recording.floor <= span) else panic("no basement")
   upper = recordings.first_where(recording => recording.floor > span) else panic("no roof")
   var height = 0
-  for story in lower.floor..upper.floor {
-    height += if story == 0 { 5_000_000 } else if story == 1 { 6_000_000 } else { 4_000_000 }
-  }
+  for story in lower.floor..upper.floor { height += story_height(story) }
 
   var shifts = List<Int>(), peak = 0, at = 0
   for instant in 0..6000 {
@@ -55,6 +53,10 @@ fn row_for(span: Int, recordings: [Recording], true_lean: F64) -> Row {
   }
 
   Row { span, lower: lower.floor, upper: upper.floor, height, shifts, peak, at, true_lean }
+}
+
+fn story_height(story: Int) -> Int {
+  if story == 0 { 5_000_000 } else if story == 1 { 6_000_000 } else { 4_000_000 }
 }
 
 fn is_clipped(recording: Recording, instant: Int) -> Bool {
@@ -106,7 +108,11 @@ pub table Verdict | label: Str {
 
 pub fn Model.verdict(self, row: Row) -> Verdict {
   if row.peak * @limit > row.height { return :over }
-  if row.is_lower_bound() { :not_ruled_out } else { :not_seen_over }
+  if row.is_lower_bound() { return :not_ruled_out }
+
+  // The most that the sensors can really have shifted, if all of it was in this story.
+  most = F64(row.peak + 330) / 0.92
+  if most > F64(story_height(row.span)) / F64(@limit) { :not_ruled_out } else { :not_seen_over }
 }
 
 pub fn Model.rows_that_are(self, verdict: Verdict) -> List<Row> {
