@@ -70,3 +70,9 @@ test "any drill has a rhythm to compare, which changes only if the tower cracked
     expect found.change() == :none_seen or (has_cracked and found.change() == :slower)
   }
 }
+
+test "the first jolt of the main shaking isn't taken for a quicker tower" {
+  (quake, number) = each((Quake.offshore, 607), (Quake.beneath, 237))
+  periods = simulated_beats(quake, number).filter_map(beat => beat.period)
+  expect periods.filter(period => period < 2.135 - 0.06) == []
+}
