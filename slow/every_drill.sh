@@ -1,5 +1,5 @@
 #!/bin/sh
-# Holds every reading that the page can give to the simulation's answer: three quakes, 9,999 drills
+# Holds every reading and rhythm that the page can give to the simulation's answer: three quakes, 9,999 drills
 # and any sensors. Run it after a change to the filters, the sensors or the simulation. It takes
 # about four minutes on four cores.
 #
@@ -21,7 +21,8 @@ test "every fourth drill from $part reads true with any sensors" {
   var faults = List<Text>()
   for quake in Quake.all {
     for number in $part..=9999 by 4 {
-      for fault in AnswerKey(quake, number).faults_with_any_sensors() {
+      key = AnswerKey(quake, number)
+      for fault in key.faults_with_any_sensors() + key.rhythm_faults() {
         faults.push("{quake.name} {number}, {fault}")
       }
     }

@@ -2,11 +2,12 @@
 import ../rules/lean { Reading, read_span }
 import ../rules/network { Network }
 import ../rules/ranking { standing }
+import ../rules/rhythm
 import ../rules/sampling { per_second }
 import ../rules/tower { Floor, Span, basement, elevation_mm, roof }
 import ./quake { Quake, ground_shaking }
 import ./sensors
-import ./structure { Response, respond, true_places }
+import ./structure { Response, respond, true_period, true_places }
 
 pub type DrawnNumber = Int where 1 <= it <= 9999
 
@@ -97,6 +98,39 @@ pub fn AnswerKey.faults_with_any_sensors(self) -> List<Text> {
         kept = all.filter(recording => [basement, lower, upper, roof].has(recording.floor))
         if @fault(Network(kept), lower) is some(fault) { faults.push("±{range_gal} gal: {fault}") }
       }
+    }
+  }
+
+  faults
+}
+
+// What's wrong with the rhythm, at any range. Cracks only slow the tower, so its period is always
+// between the true ones from before the quake and after.
+pub fn AnswerKey.rhythm_faults(self) -> List<Text> {
+  before = true_period(List.filled(roof, 0.0), @number)
+  after = true_period(@response.peak_leans, @number)
+  var faults = List<Text>()
+  for range_gal in sensors.ranges_gal {
+    network = sensors.record(@response, [], range_gal, @number)
+    beats = rhythm.track(network.below(basement), network.above(basement))
+    for beat in beats {
+      if beat.period is some(period) and not (0.95 * before <= period <= 1.05 * after) {
+        faults.push("±{range_gal} gal: {period} s at {beat.at}, for {before} to {after} s")
+      }
+    }
+
+    // A trace with no dots would never be wrong.
+    is_saturated = network.recordings.any(recording => recording.is_saturated())
+    if not is_saturated and beats.count(beat => beat.period is none) > beats.size / 2 {
+      faults.push("±{range_gal} gal: most of the rhythm is unclear")
+    }
+
+    found = rhythm.compare(beats) else return ["±{range_gal} gal: there's no rhythm to compare"]
+    if not (found.before / before).is_near(1.0, 0.02)
+        or not (found.after / after).is_near(1.0, 0.01) {
+      faults.push(
+        "±{range_gal} gal: {found.before} and {found.after} s, for {before} and {after} s"
+      )
     }
   }
 

@@ -1,3 +1,5 @@
+import math
+
 // Where each floor really was at each instant, in centimeters from the basement.
 pub fn true_places(ground: [F64], number: Int) -> List<List<F64>> {
   weak = weak_span(number)
@@ -12,4 +14,28 @@ pub fn true_places(ground: [F64], number: Int) -> List<List<F64>> {
   }
 
   places
+}
+
+// The tower's slowest period, from its springs alone, once each span has leaned this far. Loading
+// each floor by how far it last moved, over and over, settles on the shape of that sway.
+pub fn true_period(peak_leans: [F64], number: Int) -> F64 {
+  weak = weak_span(number)
+  springs = List.filled_by(roof, span => {
+    var story = Story { ..Story(span, span == weak), peak_lean: peak_leans[span] }
+    story.resist(0.001, 0.0) / 0.001
+  })
+
+  var shape = List.filled(roof, 1.0), top = 0.0
+  for _ in 0..30 {
+    var places = List<F64>()
+    top = 0.0
+    for span, spring in springs {
+      top += math.sum(shape[span..]) / spring
+      places.push(top)
+    }
+
+    shape = places.map(place => place / top)
+  }
+
+  math.tau * top.sqrt()
 }

@@ -1,4 +1,4 @@
-import ../drill/answer_key { DrawnNumber }
+import ../drill/answer_key { AnswerKey, DrawnNumber }
 import ../drill/quake { Quake, ground_shaking }
 import ../drill/sensors
 import ../drill/structure { respond }
@@ -75,4 +75,27 @@ test "the first jolt of the main shaking isn't taken for a quicker tower" {
   (quake, number) = each((Quake.offshore, 607), (Quake.beneath, 237))
   periods = simulated_beats(quake, number).filter_map(beat => beat.period)
   expect periods.filter(period => period < 2.135 - 0.06) == []
+}
+
+test "in any drill, the running rhythm and its comparison are close to the tower's true period" (
+  quake: Quake,
+  number: DrawnNumber,
+) {
+  expect AnswerKey(quake, number).rhythm_faults() == []
+}
+
+// A search of all the drills found these, which have the dots that are hardest to get right.
+test "so are those of the hardest drills" {
+  (quake, number) = each(
+    (Quake.beneath, 2738),
+    (Quake.beneath, 4080),
+    (Quake.beneath, 2124),
+    (Quake.offshore, 2694),
+    (Quake.offshore, 5444),
+    (Quake.offshore, 8542),
+    (Quake.trough, 9694),
+    (Quake.trough, 4860),
+  )
+
+  expect AnswerKey(quake, number).rhythm_faults() == []
 }
