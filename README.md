@@ -40,6 +40,7 @@ This is tested against the simulation's own answer, and not proved. `stet test` 
 - **A measured lean** is within 8% plus 0.33 mm of the true one. The 0.33 mm matters for the smallest leans, which can read half as much again. In Off Ibaraki drill 11, B1–1F leaned 0.76 mm and reads 42% high, because the sensors' zeros wander.
 - **An estimate** is within 10% plus 0.33 mm of the true average between its sensors.
 - **A lower bound** is no further than that above the true peak. Nor is it further than that below what had happened until a tenth of a second before a sensor saturated.
+- **The rhythm's "before" and "after" are within 2% of the tower's true periods.** Each dot is between those two, give or take 5%.
 - **The drift filter suits these sensors, and no others.** It needs a record that begins at rest and a zero that creeps slowly, and tests check that the drills have both. A sway of 10.13 cm that's there from the first sample, on a creep 300 times as fast, reads 16.78 cm after 80 s and is right after 200 s. On that creep alone it would be about 4% high.
 
 ## Decisions and limits
@@ -48,7 +49,7 @@ This is tested against the simulation's own answer, and not proved. `stet test` 
 - **An estimate is the average between two sensors,** so the spans between them share a figure and a rank. Any one of them may have taken the whole shift, so an estimate of 1/799 over four stories can't be ruled out at a limit of 1/200. Where an estimate is also a lower bound, it's a bound on that average.
 - **A span that reads just under the limit can't be ruled out,** since a reading can be low by 8% plus 0.33 mm. At a limit of 1/200, that's a measured 4 m story that reads from 1/200 to 1/221. The debrief names the spans that really went over and didn't read so.
 - **A lean that equals the limit isn't over it.** The N of 1/N is rounded down, so the figure always agrees with the list.
-- **The rhythm** is fitted to ten seconds of the roof's and the basement's records at a time. It has gaps where the fit is poor or a sensor saturated. "Before" and "after" are the medians of the first and last 20 seconds, and a change that rounds to under 3% isn't called one.
+- **The rhythm** is fitted to ten seconds of the roof's and the basement's records at a time. It has gaps where the fit is poor, as it often is when the main shaking begins, or a sensor saturated. "Before" and "after" are the medians of the first and last 20 seconds, and a change that rounds to under 3% isn't called one.
 - The tower sways in one direction, never twists and keeps no permanent tilt. The quakes are made up, and only named after real places. This is for rehearsal, and not for assessing a real building.
 
 ## The code

@@ -1,7 +1,7 @@
 #!/bin/sh
 # Holds every reading and rhythm that the page can give to the simulation's answer: three quakes, 9,999 drills
 # and any sensors. Run it after a change to the filters, the sensors or the simulation. It takes
-# about four minutes on four cores.
+# about five minutes on four cores.
 #
 # `stet test` runs every .tests file in the project, so these tests are written to a copy of it.
 set -eu

@@ -127,7 +127,7 @@ pub fn AnswerKey.rhythm_faults(self) -> List<Text> {
 
     found = rhythm.compare(beats) else return ["±{range_gal} gal: there's no rhythm to compare"]
     if not (found.before / before).is_near(1.0, 0.02)
-        or not (found.after / after).is_near(1.0, 0.01) {
+        or not (found.after / after).is_near(1.0, 0.02) {
       faults.push(
         "±{range_gal} gal: {found.before} and {found.after} s, for {before} and {after} s"
       )

@@ -17,6 +17,10 @@ const settling_count = 5 * per_second
 // dropped.
 const least_explained = 0.98
 
+// A stretch that ends as a jolt begins has under one sway to go by, which a wrong period can fit
+// nearly as well as the right one.
+const least_explained_at_onset = 0.998
+
 // Measurements of an undamaged tower differ by less than this.
 pub const noticeable_percent = 3
 
@@ -77,7 +81,14 @@ fn fit_period(pull: [F64], sway: [F64], speed: [F64], drive: [F64]) -> F64? {
   own_pull = without(without(pull, speed), own_drive)
   stiffness = -dot(own_pull, own_sway) / dot(own_sway, own_sway)
   explained = stiffness.powi(2) * dot(own_sway, own_sway) / dot(own_pull, own_pull)
-  if stiffness > 0.0 and explained >= least_explained { tau / stiffness.sqrt() } else { none }
+  least = if is_onset(sway) { least_explained_at_onset } else { least_explained }
+  if stiffness > 0.0 and explained >= least { tau / stiffness.sqrt() } else { none }
+}
+
+// Whether most of the swaying is in the last quarter of the stretch.
+fn is_onset(sway: [F64]) -> Bool {
+  ending = sway[sway.size * 3 / 4..]
+  dot(ending, ending) > 0.7 * dot(sway, sway)
 }
 
 fn without(samples: [F64], other: [F64]) -> List<F64> {

@@ -84,12 +84,13 @@ test "in any drill, the running rhythm and its comparison are close to the tower
   expect AnswerKey(quake, number).rhythm_faults() == []
 }
 
-// A search of all the drills found these, which have the dots that are hardest to get right.
+// A search of all the drills found these, whose periods are the hardest to get right.
 test "so are those of the hardest drills" {
   (quake, number) = each(
     (Quake.beneath, 2738),
     (Quake.beneath, 4080),
     (Quake.beneath, 2124),
+    (Quake.beneath, 3275),
     (Quake.offshore, 2694),
     (Quake.offshore, 5444),
     (Quake.offshore, 8542),
