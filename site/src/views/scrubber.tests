@@ -73,3 +73,15 @@ test "a click with Shift still moves the playhead" {
   tab.pointer_up()
   expect seconds_at(tab, "Time").is_near(60.0, pixel)
 }
+
+test "lifting one finger of a pinch before the other leaves the playhead alone" {
+  tab = open_tab("/")
+  surface = css("#scrubber")
+  tab.finger_down(surface, pixels_across(tab, 0.4), 100.0)
+  tab.finger_down(surface, pixels_across(tab, 0.6), 100.0, finger: 2)
+  tab.finger_move(surface, pixels_across(tab, 0.8), 100.0, finger: 2)
+  tab.finger_up(finger: 2)
+  tab.finger_move(surface, pixels_across(tab, 0.4) + 1.0, 100.0)
+  tab.finger_up()
+  expect seconds_at(tab, "Time") == 32.5
+}
