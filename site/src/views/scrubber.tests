@@ -1,3 +1,4 @@
+import random
 import test_tabs { css, open_tab }
 import ./steps { pixels_across, point_across, seconds_at, texts }
 
@@ -84,4 +85,43 @@ test "lifting one finger of a pinch before the other leaves the playhead alone" 
   tab.finger_move(surface, pixels_across(tab, 0.4) + 1.0, 100.0)
   tab.finger_up()
   expect seconds_at(tab, "Time") == 32.5
+}
+
+test "a gesture that pans or zooms never moves the playhead, however it goes on" {
+  seed = each(0..8)
+  var rng = random.new(seed)
+  tab = open_tab("/")
+  surface = css("#scrubber")
+  if seed % 2 == 0 {
+    var fingers = List.filled_by(2 + rng.below(2), i => i + 1)
+    for finger in fingers {
+      tab.finger_down(surface, pixels_across(tab, 0.25 * F64(finger)), 100.0, finger: finger)
+    }
+
+    rng.shuffle(edit fingers)
+    while fingers.pop() is some(finger) {
+      for _ in 0..rng.below(3) {
+        tab.finger_move(surface, pixels_across(tab, rng.float()), 100.0, finger: finger)
+      }
+
+      tab.finger_up(finger: finger)
+    }
+  } else {
+    tab.key_down("shift")
+    point_across(tab, 0.5)
+    tab.pointer_down()
+    for _ in 0..1 + rng.below(2) { point_across(tab, 0.4 * rng.float()) }
+    tab.key_up("shift")
+    for _ in 0..rng.below(3) { point_across(tab, rng.float()) }
+    tab.pointer_up()
+  }
+
+  expect seconds_at(tab, "Time") == 32.5
+
+  // The next plain drag moves it again.
+  tab.press("w")
+  point_across(tab, 0.3)
+  tab.pointer_down()
+  point_across(tab, 0.5)
+  expect seconds_at(tab, "Time").is_near(60.0, pixel)
 }
