@@ -7,6 +7,10 @@ import ./measure { Cursors }
 
 var pointers = gestures.Pointers()
 
+// A gesture that has begun to pan or zoom does so to its end, since Shift or one finger of a pinch
+// is often let go a moment early.
+var is_panning = false
+
 pub fn percent(instant: Int) -> F64 { 100.0 * replay.viewport.fraction(instant) }
 
 fn scrub_to(fraction: F64) { replay.seek(replay.viewport.instant_at(fraction)) }
@@ -14,6 +18,7 @@ fn scrub_to(fraction: F64) { replay.seek(replay.viewport.instant_at(fraction)) }
 fn press(event: PointerEvent) {
   if event.button != 0 { return }
   @pointers.press(event)
+  @is_panning = event.shift or @pointers.count() > 1
 
   // A finger may be about to scroll or pinch, and a press with Shift to pan.
   if not event.touch and not event.shift { scrub_to(event.x / event.width) }
@@ -21,11 +26,8 @@ fn press(event: PointerEvent) {
 
 fn drag(event: PointerEvent) {
   motion = @pointers.move(event) else return
-  if motion.pointer_count == 1 and not event.shift {
-    scrub_to(motion.x / event.width)
-  } else {
-    pan_and_zoom(motion, event.width)
-  }
+  if event.shift { @is_panning = true }
+  if @is_panning { pan_and_zoom(motion, event.width) } else { scrub_to(motion.x / event.width) }
 }
 
 // A plain turn of the wheel is left to scroll the page.
