@@ -125,3 +125,14 @@ test "a gesture that pans or zooms never moves the playhead, however it goes on"
   point_across(tab, 0.5)
   expect seconds_at(tab, "Time").is_near(60.0, pixel)
 }
+
+// These traces run from 30.469 s, which is between two samples.
+test "a drag off the edge of zoomed traces stops there, and leaves them where they are" {
+  tab = open_tab("/")
+  for _ in 0..4 { tab.click("Zoom in") }
+  point_across(tab, 0.5)
+  tab.pointer_down()
+  for fraction in [-0.01, -0.02] { point_across(tab, fraction) }
+  expect texts(tab, ".tick")[0] == "31 s"
+  expect seconds_at(tab, "Time") == 30.48
+}
