@@ -31,6 +31,9 @@ pub fn Viewport.fraction(self, instant: Int) -> F64 {
 pub fn Viewport.shows(self, instant: Int) -> Bool { 0.0 <= @fraction(instant) <= 1.0 }
 
 pub fn Viewport.instant_at(self, fraction: F64) -> Instant {
+  // Pointing never picks an instant that's out of sight.
+  claim @from_ms <= result * sample_ms <= @from_ms + @width_ms
+
   nearest_instant(F64(@from_ms + part(@width_ms, fraction.clamp(0.0, 1.0))) / F64(sample_ms))
 }
 
