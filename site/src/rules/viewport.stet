@@ -34,7 +34,8 @@ pub fn Viewport.instant_at(self, fraction: F64) -> Instant {
   // Pointing never picks an instant that's out of sight.
   claim @from_ms <= result * sample_ms <= @from_ms + @width_ms
 
-  nearest_instant(F64(@from_ms + part(@width_ms, fraction.clamp(0.0, 1.0))) / F64(sample_ms))
+  nearest = nearest_instant(F64(@from_ms + part(@width_ms, fraction)) / F64(sample_ms))
+  nearest.clamp(@from_ms.ceil_div(sample_ms), (@from_ms + @width_ms) / sample_ms)
 }
 
 // Zooms in by `scale`, and keeps what's at `fraction` in place.

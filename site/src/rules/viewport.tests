@@ -9,6 +9,11 @@ test "zooming and panning stop at the record's ends" {
   expect Viewport(10_000, 2000).zoomed(9.0, 0.5) == Viewport(10_000, 2000)
 }
 
+test "an edge between two samples gives the one that's in sight" {
+  instants = [-9.0, 0.0, 1.0, 9.0].map(fraction => Int(Viewport(1009, 2010).instant_at(fraction)))
+  expect instants == [51, 51, 150, 150]
+}
+
 test "the axis has round seconds" {
   expect Viewport.whole().ticks() == [0, 20, 40, 60, 80, 100, 120]
   expect Viewport(30_500, 9000).ticks() == [32, 34, 36, 38]
