@@ -43,3 +43,13 @@ test "the peaks leave out what came before the first cursor" {
   expect texts(tab, ".sensor-lane .figure, .measurements dd")
     .all(figure => not figure.contains("≥"))
 }
+
+// The roof saturates at 31.96 s, so this span has no lean at the end of the record.
+test "a sway from long before the playhead isn't timed in place of one that wasn't recorded" {
+  tab = open_tab("/")
+  tab.click("20F–Roof")
+  tab.press_in(css("#scrubber"), "end")
+  tab.click("Time one sway")
+  expect texts(tab, ".measurements dd")[0] == "60.00 s"
+  expect tab.has_text(css("body"), "20F–Roof has no whole sway on record")
+}
