@@ -1,5 +1,5 @@
 // Finds one sway in a trace, for the cursors to measure.
-import ./sampling { per_second }
+import ./sampling { Instant, per_second, sample_count }
 
 // A crest is the highest sample for this far on each side. That's over half of the tower's period,
 // so a ripple in a trough isn't one, and under a whole period, so each sway has one.
@@ -7,6 +7,11 @@ const reach = per_second * 3 / 2
 
 // The two neighboring crests whose middle is nearest to a position.
 pub fn one_sway(samples: [F64], near: Int) -> (Int, Int)? {
+  // A sway from another part of the record is never passed off as the one that was asked for.
+  claim if result is some((first, second)) {
+    first - 5 * per_second <= near <= second + 5 * per_second
+  }
+
   var crests = List<Int>()
   for i in reach..samples.size - reach {
     if is_crest(samples, i) { crests.push(i) }
@@ -43,3 +48,11 @@ test "crests that are two sways apart aren't one sway" {
 
 expect one_sway([], 0) is none
 expect one_sway(List.filled(1000, 0.0), 500) is none
+
+test "a steady sway can be timed from any instant of its record" (near: Instant, start: u8) {
+  period = each(106, 125, 144)
+  samples =
+    List.filled_by(sample_count, i => (360.0 * F64(i + start) / F64(period)).to_radians().cos())
+  (first, second) = one_sway(samples, near) else panic("there's no sway")
+  expect second - first == period
+}
