@@ -75,6 +75,7 @@ A B A to B # s
 Peak shaking between them # gal
 (# floors)
 Time one sway
+# has no whole sway on record near # s. Choose another time or span.
 
 // The ranking
 Where to look first

@@ -128,6 +128,8 @@ test "every screen shows the caution, and only phrases that have been approved" 
   tab.type("They saturate at", "±250 gal")
   tour.click("Done")
   tour.rehearse()
+  tab.press_in(css("#scrubber"), "end")
+  tour.click("Time one sway")
 
   // A phrase that's never seen means that the tour misses a screen, or that the list is stale.
   expect tour.approved.map(phrase => phrase.join(" ")).filter(phrase => not tour.seen.has(phrase))

@@ -5,7 +5,10 @@ import ./sampling { Instant, per_second, sample_count }
 // so a ripple in a trough isn't one, and under a whole period, so each sway has one.
 const reach = per_second * 3 / 2
 
-// The two neighboring crests whose middle is nearest to a position.
+// A steady sway has a crest within this of any instant, even at the ends of its record.
+const furthest = 5 * per_second
+
+// The two neighboring crests whose middle is nearest to a position, if any are close to it.
 pub fn one_sway(samples: [F64], near: Int) -> (Int, Int)? {
   // A sway from another part of the record is never passed off as the one that was asked for.
   claim if result is some((first, second)) {
@@ -22,6 +25,7 @@ pub fn one_sway(samples: [F64], near: Int) -> (Int, Int)? {
 
   // A longer gap has skipped a crest, and would be timed as one slow sway.
   sways.retain(sway => sway.1 - sway.0 <= 2 * reach)
+  sways.retain(sway => sway.0 - furthest <= near <= sway.1 + furthest)
   sways.min_by(sway => (sway.0 + sway.1 - 2 * near).abs())
 }
 
@@ -37,7 +41,8 @@ test "a sway runs from crest to crest, and ripples don't count" {
   })
 
   expect one_sway(rippled, 410) == some((400, 500))
-  expect one_sway(rippled, 5000) == some((800, 900))
+  expect one_sway(rippled, 1150) == some((800, 900))
+  expect one_sway(rippled, 1151) is none
 }
 
 test "crests that are two sways apart aren't one sway" {

@@ -28,7 +28,8 @@ pub fn place(cursor: Cursor) -> Instant { @places[Int(cursor)] }
 
 pub fn move(cursor: Cursor, instant: Int) { @places[Int(cursor)] = instant.clamp(0, last_instant) }
 
-// Puts the cursors on two crests of the chosen span's lean. Returns false if it has no two.
+// Puts the cursors on two crests of the chosen span's lean. Returns false if it has no two near the
+// playhead.
 pub fn fit_to_one_sway() -> Bool {
   leans = history(drill.network, replay.span).map(lean => lean.ratio())
   (first, second) = one_sway(leans, replay.now) else return false

@@ -73,7 +73,9 @@ view Handle(cursor: Cursor) {
 
 fn time_one_sway() {
   if not cursors.fit_to_one_sway() {
-    toasts.show("{span_name(replay.span)} has no whole sway on record. Choose another span.")
+    toasts.show(
+      "{span_name(replay.span)} has no whole sway on record near {time_text(replay.now)}. Choose another time or span."
+    )
   }
 }
 

@@ -51,5 +51,5 @@ test "a sway from long before the playhead isn't timed in place of one that wasn
   tab.press_in(css("#scrubber"), "end")
   tab.click("Time one sway")
   expect texts(tab, ".measurements dd")[0] == "60.00 s"
-  expect tab.has_text(css("body"), "20F–Roof has no whole sway on record")
+  expect tab.has_text(css("body"), "20F–Roof has no whole sway on record near 119.98 s")
 }

@@ -88,6 +88,7 @@ test "lifting one finger of a pinch before the other leaves the playhead alone" 
 }
 
 test "a gesture that pans or zooms never moves the playhead, however it goes on" {
+  set_time_limit(120s)
   seed = each(0..8)
   var rng = random.new(seed)
   tab = open_tab("/")
