@@ -17,11 +17,12 @@ pub fn standing(reading: Reading, limit: Limit) -> Standing {
   // A saturated sensor never makes a span look as if it stayed under the limit.
   claim if reading.is_lower_bound { result != :not_seen_over }
 
-  // Where the sensors saw the whole quake, doubt is cast only if their shift, with the most that it
-  // can read low by, would put this one story over.
-  claim if result == :not_ruled_out and not reading.is_lower_bound {
-    (100 * reading.lean.shift.abs() + 33_000) * limit
-      > 92 * (elevation_mm(reading.span + 1) - elevation_mm(reading.span)) * 1000
+  // Where the sensors saw the whole quake, doubt is cast just when their shift, with the most that
+  // it can read low by, would put this one story over.
+  claim if result != :over and not reading.is_lower_bound {
+    (result == :not_ruled_out)
+      == ((100 * reading.lean.shift.abs() + 33_000) * limit
+        > 92 * (elevation_mm(reading.span + 1) - elevation_mm(reading.span)) * 1000)
   }
 
   if reading.lean.is_over(limit) { return :over }
@@ -55,6 +56,9 @@ pub proof fn places_follow_figures(readings: [Reading], first: Reading, second: 
 pub fn spans_that_are(wanted: Standing, readings: [Reading], limit: Limit) -> List<Reading> {
   claim every reading in readings { result.has(reading) == (standing(reading, limit) == wanted) }
   claim every listed in result { readings.has(listed) }
+
+  // The headline counts the list, so no span may be on it twice.
+  claim result.size == readings.count(reading => standing(reading, limit) == wanted)
 
   readings.filter(reading => standing(reading, limit) == wanted)
 }
