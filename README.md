@@ -6,6 +6,16 @@ A drill for a Japanese bank's contingency planners: after a quake, which floors 
     stet test --scripts # some of the tests need Chromium
     stet prove
 
+## Open questions for the owner
+
+The figures are for the first 1,000 drills of a quake, with the sensors as installed and a limit of 1/200.
+
+1. **Is "Can't be ruled out" too cautious?** It takes every span that may really be over, so that none is missed. That puts a few spans in doubt in half of the Off Ibaraki drills, where none is over. Listing only what reads as over would miss 7% of the Nankai Trough's spans that really are.
+2. **Should a figure with "≥" be a bound on that very span?** It's the reading until a sensor saturated. As an estimate it bounds the average, and in Under Tokyo 7% of those are above the span's true lean: in drill 685, 12F–13F reads "≥ 1/117 est." and really leaned 1/170. A measured one can be a few percent high. The alternative is to take the error off a measured figure, and to give none for a saturated estimate.
+3. **Should a saturated span rank higher?** It's ranked by its figure. In 75 Under Tokyo drills, that puts the span that really leaned furthest below tenth place, as in drill 8. The alternative is to rank saturated spans first, or apart.
+4. **Should the headline count estimates apart?** "12 spans leaned past 1/200" includes them, and about 5% of the spans listed as over really weren't. It could say how many are estimates.
+5. **Should a rehearsal be kept?** A reload forgets the teams, the limit and the sensors, and another quake or number clears the teams without asking.
+
 ## Using it
 
 1. Choose a quake and a drill number, and enter a lean limit. A number always gives the same records, and hides one weak story.
@@ -26,9 +36,9 @@ A span is the story between two neighboring floors. The proofs are about the fun
 | Every span over the limit is listed | A span is listed as over just when the sensors around it were out of line by more than the limit, at some instant before either saturated. Any other is "Can't be ruled out" just when one of them saturated, or their furthest shift, with the most that it can read low by, would put that one story over. The ranking has all 21 spans, placed in the order of their figures. | Reading the limit that's typed, for every limit. That no shift reads lower than is allowed for, so that a span that really went over is always on one of the two lists. |
 | The page never declares the building safe | Nothing. | A tour of the page, with Help, Sensors, the debrief and the mildest findings, always finds the caution, and no phrase that isn't in site/src/approved_phrases.txt. Text that the tour doesn't show, such as a screen reader's labels, is only searched for a list of reassuring words. |
 
-It's also proved that a sensor's peak shaking is its largest sample in the time that's asked for, that its figure is that sample in gal, and that the hardest shaken floors are those with the highest peak. The zoom stays inside the record. A plan has at most three teams, and a tick changes no other span. The debrief's overlooked spans are just those that really went over and didn't read as over.
+It's also proved that a sensor's peak shaking is its largest sample in the time that's asked for, that its figure is that sample in gal, and that the hardest shaken floors are those with the highest peak. The zoom stays inside the record, and pointing at the traces picks an instant that's in sight. A sway that's timed is within five seconds of the playhead. A plan has at most three teams, and a tick changes no other span. The debrief's overlooked spans are just those that really went over and didn't read as over.
 
-The simulation, the rhythm, the sketch, timing one sway, the gestures and the rest of the debrief are only tested. That a record has 6,000 samples, and that the sensors run in order from the basement to the roof, is checked at run time wherever the compiler can't prove it.
+The simulation, the rhythm, the sketch, finding a sway's crests, the gestures and the rest of the debrief are only tested. That a record has 6,000 samples, and that the sensors run in order from the basement to the roof, is checked at run time wherever the compiler can't prove it.
 
 **The page is held to a plain model** (views/model.tests) in twelve sessions of drawn drills, sensors and limits, which change both before the answer is shown and after. Each step reads back the findings, the table, the bars, the stories' colors, the lean's trace, the peaks of shaking and the debrief. The sessions come from fixed seeds, and don't zoom or move the cursors, which other tests do in one drill.
 

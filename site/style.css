@@ -2,7 +2,7 @@
 
 @palette { color: #27477a; gray: cool }
 
-/* Indigo ink on paper. Vermilion is kept for the limit, and amber for a saturated sensor. */
+/* Indigo ink on paper. Vermilion is kept for the limit, and amber for saturation and doubt. */
 :root {
   --font-size: 14px;
   --font-heading: "Iowan Old Style", "Palatino Linotype", Georgia, serif;
