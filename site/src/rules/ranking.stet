@@ -75,6 +75,7 @@ pub proof fn no_span_is_missed(network: Network, limit: Limit, span: Span, insta
 
   claim any listed in spans_that_are(:over, rank(network), limit) { listed.span == span }
 
+  // The peak is no less than that instant's lean, so it's over too.
   reading = read_span(network, span)
   prove reading.lean.shift.abs() >= (above.movement[instant] - below.movement[instant]).abs()
   prove reading.lean.is_over(limit)
