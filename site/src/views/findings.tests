@@ -3,6 +3,37 @@ import ./steps { enter, enter_limit, texts }
 
 with test_tabs
 
+test "the headline says how many of the spans over the limit are estimates, and how many more may be" {
+  tab = open_tab("/")
+  expect texts(tab, ".findings h2")
+    == ["12 spans read over 1/200 (11 estimated), and 7 more can't be ruled out"]
+  enter_limit(tab, "150")
+  expect texts(tab, ".findings h2")
+    == ["3 spans read over 1/150 (3 estimated), and 16 more can't be ruled out"]
+  enter_limit(tab, "100000")
+  expect texts(tab, ".findings h2") == ["21 spans read over 1/100000 (18 estimated)"]
+}
+
+test "the headline counts no estimates when every span is measured" {
+  tab = open_tab("/")
+  tab.click("Sensors")
+  tab.click("Every floor")
+  tab.type("They saturate at", "±2000 gal")
+  tab.click("Done")
+  expect texts(tab, ".findings h2") == ["10 spans read over 1/200, and 4 more can't be ruled out"]
+  enter_limit(tab, "143")
+  expect texts(tab, ".findings h2") == ["1 span read over 1/143, and 5 more can't be ruled out"]
+  enter_limit(tab, "100000")
+  expect texts(tab, ".findings h2") == ["21 spans read over 1/100000"]
+}
+
+test "the headline counts a saturated estimate as estimated" {
+  tab = open_tab("/")
+  enter(tab, "Drill no.", "685")
+  expect texts(tab, ".findings h2")
+    == ["7 spans read over 1/200 (7 estimated), and 12 more can't be ruled out"]
+}
+
 // In the simulation, these four spans truly lean by 1/143, 1/141, 1/143 and 1/150.
 test "the spans over the limit are listed, and those that an estimate or saturation hides" {
   tab = open_tab("/")
