@@ -1,5 +1,6 @@
 // How figures are written. A figure carries its own label, so that no view can leave that off.
-import ./lean { Reading }
+import ./lean { Limit, Reading }
+import ./ranking { spans_that_are }
 import ./recording { PeakShaking }
 import ./sampling { seconds }
 
@@ -32,6 +33,36 @@ claim every is_estimate: Bool {
     (basis == "Measured") == not (is_estimate or is_lower_bound)
       and basis.starts_with("Estimate") == is_estimate
       and basis.ends_with("ower bound") == is_lower_bound
+  }
+}
+
+// The one line that a planner passes on, so it has to be true without the lists under it.
+pub fn headline_text(readings: [Reading], limit: Limit) -> Text {
+  spec listed = spans_that_are(:over, readings, limit)
+  spec estimates = listed.count(reading => reading.is_estimate)
+  spec doubts = spans_that_are(:not_ruled_out, readings, limit).size
+
+  // It begins with the length of the first list that has anything on it.
+  claim result.starts_with(match (listed.size, doubts) {
+    (0, 0) => "No span was seen to lean"
+    (0, _) => "{doubts.with_noun("span", "spans")} may have leaned"
+    else => "{listed.size.with_noun("span", "spans")} read over 1/{limit}"
+  })
+
+  // No estimate is counted as over without a word, and no span in doubt is left out.
+  claim if estimates > 0 { result.contains("({estimates} estimated)") }
+  claim if listed.size > 0 and doubts > 0 {
+    result.ends_with("and {doubts} more can't be ruled out")
+  }
+
+  over = spans_that_are(:over, readings, limit)
+  in_doubt = spans_that_are(:not_ruled_out, readings, limit)
+  if not over.is_empty() {
+    "{over.size.with_noun("span", "spans")} leaned past 1/{limit}"
+  } else if not in_doubt.is_empty() {
+    "{in_doubt.size.with_noun("span", "spans")} may have leaned past 1/{limit}"
+  } else {
+    "No span was seen to lean past 1/{limit}"
   }
 }
 

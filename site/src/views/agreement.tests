@@ -133,13 +133,7 @@ fn Session.go_on(edit self) {
 
 fn Session.check_findings(self) {
   (over, in_doubt) = (@model.rows_that_are(:over), @model.rows_that_are(:not_ruled_out))
-  headline = match (over.size, in_doubt.size) {
-    (0, 0) => "No span was seen to lean"
-    (0, count) => "{count.with_noun("span", "spans")} may have leaned"
-    (count, _) => "{count.with_noun("span", "spans")} leaned"
-  }
-
-  expect texts(@tab, ".findings h2") == ["{headline} past 1/{@model.limit}"]
+  expect texts(@tab, ".findings h2") == [@model.headline()]
   for verdict in [Verdict.over, :not_ruled_out] {
     expect texts(@tab, ".findings [aria-label=\"{verdict.label}\"] .span")
       == @model.rows_that_are(verdict).map(row => "{row.name()} {row.figure()}")

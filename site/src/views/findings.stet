@@ -2,7 +2,7 @@
 import ../rules/lean { Reading, parse_limit }
 import ../rules/ranking { Standing, spans_that_are }
 import ../rules/tower { span_name }
-import ../rules/wording { lean_text }
+import ../rules/wording { headline_text, lean_text }
 import ../state/drill
 import ../state/replay
 
@@ -13,13 +13,7 @@ pub view Findings() {
   <section class="panel findings">
     <header>
       <h2 aria-live="polite" class.alarming={not @over.is_empty()}>
-        if not @over.is_empty() {
-          "{@over.size.with_noun("span", "spans")} leaned past 1/{drill.limit}"
-        } else if not @in_doubt.is_empty() {
-          "{@in_doubt.size.with_noun("span", "spans")} may have leaned past 1/{drill.limit}"
-        } else {
-          "No span was seen to lean past 1/{drill.limit}"
-        }
+        {headline_text(drill.readings, drill.limit)}
       </h2>
       <LimitField/>
     </header>

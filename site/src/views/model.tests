@@ -119,6 +119,22 @@ pub fn Model.rows_that_are(self, verdict: Verdict) -> List<Row> {
   @rows.filter(row => @verdict(row) == verdict)
 }
 
+pub fn Model.headline(self) -> Text {
+  (over, in_doubt) = (@rows_that_are(:over), @rows_that_are(:not_ruled_out))
+  match (over.size, over.count(row => row.is_estimate()), in_doubt.size) {
+    (0, _, 0) => "No span was seen to lean past 1/{@limit}"
+    (0, _, more) => "{spans(more)} may have leaned past 1/{@limit}"
+    (count, 0, 0) => "{spans(count)} read over 1/{@limit}"
+    (count, 0, more) => "{spans(count)} read over 1/{@limit}, and {more} more can't be ruled out"
+    (count, estimated, 0) => "{spans(count)} read over 1/{@limit} ({estimated} estimated)"
+    (count, estimated, more) => "{spans(count)} read over 1/{@limit} ({estimated} estimated), and {more} more can't be ruled out"
+  }
+}
+
+fn spans(count: Int) -> Text {
+  if count == 1 { "1 span" } else { "{count} spans" }
+}
+
 pub data Peak { floor: Int, milligal: Int, figure: Text }
 
 // A sensor's hardest shaking from one instant to another. In a quake that's always over 10 gal, so
