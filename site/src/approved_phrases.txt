@@ -23,7 +23,9 @@ As installed
 Done
 
 // The findings and the rhythm
-# spans leaned past #
+# spans read over #
+# spans read over # (# estimated)
+, and # more can't be ruled out
 # spans may have leaned past #
 No span was seen to lean past #
 Lean limit: # in

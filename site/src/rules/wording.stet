@@ -58,7 +58,10 @@ pub fn headline_text(readings: [Reading], limit: Limit) -> Text {
   over = spans_that_are(:over, readings, limit)
   in_doubt = spans_that_are(:not_ruled_out, readings, limit)
   if not over.is_empty() {
-    "{over.size.with_noun("span", "spans")} leaned past 1/{limit}"
+    estimated = over.count(reading => reading.is_estimate)
+    aside = if estimated > 0 { " ({estimated} estimated)" } else { "" }
+    more = if in_doubt.is_empty() { "" } else { ", and {in_doubt.size} more can't be ruled out" }
+    "{over.size.with_noun("span", "spans")} read over 1/{limit}{aside}{more}"
   } else if not in_doubt.is_empty() {
     "{in_doubt.size.with_noun("span", "spans")} may have leaned past 1/{limit}"
   } else {

@@ -1,4 +1,4 @@
-import test_tabs { open_tab }
+import test_tabs { css, open_tab }
 import ./steps { enter, enter_limit, texts }
 
 with test_tabs
@@ -38,7 +38,8 @@ test "the headline counts a saturated estimate as estimated" {
 test "the spans over the limit are listed, and those that an estimate or saturation hides" {
   tab = open_tab("/")
   enter_limit(tab, "160")
-  expect texts(tab, ".findings h2") == ["4 spans leaned past 1/160"]
+  expect texts(tab, ".findings h2")
+    == ["4 spans read over 1/160 (3 estimated), and 15 more can't be ruled out"]
   expect texts(tab, ".findings .standing-over .span")
     == ["12F–13F 1/144 est.", "13F–14F 1/144 est.", "14F–15F 1/144 est.", "11F–12F 1/152"]
   expect texts(tab, ".findings .standing-not_ruled_out .span") == [
@@ -64,13 +65,24 @@ test "a limit that makes no sense leaves the last one in force" {
   tab = open_tab("/")
   for text in ["", "0", "-5", "half", "100001"] {
     enter_limit(tab, text)
-    expect texts(tab, ".findings h2") == ["12 spans leaned past 1/200"]
+    expect texts(tab, ".findings h2")
+      == ["12 spans read over 1/200 (11 estimated), and 7 more can't be ruled out"]
     expect texts(tab, ".refusal")[0].ends_with("The limit is still 1/200.")
   }
 
   enter_limit(tab, each(" 1/150", "１\u{ff0f}１５０"))
-  expect texts(tab, ".findings h2") == ["3 spans leaned past 1/150"]
+  expect texts(tab, ".findings h2")
+    == ["3 spans read over 1/150 (3 estimated), and 16 more can't be ruled out"]
   expect texts(tab, ".refusal").is_empty()
+}
+
+test "the limit's field stays where it is as the headline grows and shrinks" {
+  tab = open_tab("/")
+  place = tab.bounding_box(css(".findings input"))
+  for limit in ["1", "100000", "150"] {
+    enter_limit(tab, limit)
+    expect tab.bounding_box(css(".findings input")) == place
+  }
 }
 
 test "a drill's number brings back the same findings" {
