@@ -1,5 +1,5 @@
 import test_tabs { open_tab }
-import ./steps { texts }
+import ./steps { enter, texts }
 
 with test_tabs
 
@@ -12,6 +12,19 @@ test "each span has a row, which says what its figure rests on" {
   expect rows[19]
     == "19 20F–Roof Machine room ≥ 1/497 est. 31.94 s Estimate, lower bound 19F and Roof Can't be ruled out"
   expect rows[20] == "21 B1–1F Vault 1/968 33.44 s Measured B1 and 1F Not seen over"
+}
+
+// In the simulation, 12F–13F truly leans by 1/170, which is less than its figure.
+test "a saturated estimate is called a bound on the average, and not on its own span" {
+  tab = open_tab("/")
+  enter(tab, "Drill no.", "685")
+
+  // These are the rank, the peak lean and the basis.
+  cells = "td:is(:nth-child(2), :nth-child(5), :nth-child(7))"
+  expect texts(tab, "tr:has([aria-label='Send a team to 12F–13F']) {cells}")
+    == ["1", "≥ 1/117 est.", "Estimate, lower bound on the average"]
+  expect texts(tab, "tr:has([aria-label='Send a team to 11F–12F']) {cells}")[1..]
+    == ["≥ 1/301", "Lower bound"]
 }
 
 test "sorting by span goes up the tower, and keeps each one's rank" {

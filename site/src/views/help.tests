@@ -1,0 +1,15 @@
+import test_tabs { css, open_tab }
+
+with test_tabs
+
+test "Help says that an estimate or a lower bound can be too high" {
+  tab = open_tab("/")
+  tab.click("Help")
+  for warning in [
+    "It may have leaned more or less than its figure.",
+    "On an estimate, ≥ bounds only the average between its sensors",
+    "A figure with ≥ has the same error as any other reading",
+  ] {
+    expect tab.has_text(css("dialog"), warning)
+  }
+}
