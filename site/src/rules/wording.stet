@@ -27,12 +27,16 @@ pub table basis_text(is_estimate: Bool, is_lower_bound: Bool) -> Str {
   true  | true  => "Estimate, lower bound"
 }
 
+// Only a span with its own sensors is given a bound of its own. Any other may have leaned less than
+// the average that's bounded.
 claim every is_estimate: Bool {
   every is_lower_bound: Bool {
     basis = basis_text(is_estimate, is_lower_bound)
     (basis == "Measured") == not (is_estimate or is_lower_bound)
       and basis.starts_with("Estimate") == is_estimate
-      and basis.ends_with("ower bound") == is_lower_bound
+      and basis.contains("ower bound") == is_lower_bound
+      and basis.ends_with("ower bound") == (is_lower_bound and not is_estimate)
+      and basis.ends_with("bound on the average") == (is_lower_bound and is_estimate)
   }
 }
 

@@ -96,7 +96,7 @@ pub fn Row.figure(self) -> Text {
 pub fn Row.true_figure(self) -> Text { "1/{(1.0 / @true_lean).floor().to_int_clamped()}" }
 
 pub fn Row.basis(self) -> Str {
-  if @is_estimate() and @is_lower_bound() { return "Estimate, lower bound" }
+  if @is_estimate() and @is_lower_bound() { return "Estimate, lower bound on the average" }
   if @is_estimate() { "Estimate" } else if @is_lower_bound() { "Lower bound" } else { "Measured" }
 }
 
