@@ -32,7 +32,7 @@ A span is the story between two neighboring floors. The proofs are about the fun
 |-|-|-|
 | Lean comes from two floors at the same instant | Each lean is the difference between the movements of the nearest sensors below and above at one instant, over the height between them. A span's peak is the largest of those, and its figure 1/N is that peak, with N rounded down. | Deriving movement without drift. See "How close the readings are". |
 | A span without its own sensors is an estimate | A reading is an estimate just when its floor or its ceiling has no sensor. Its figure ends in "est.", and its basis begins with "Estimate", just when it is one. | The hollow bars, and that each view shows the figure with its label. |
-| A saturated reading is a lower bound | A lean is labeled a lower bound just when one of its two sensors saturated, and a peak of shaking just when it covers a saturated sample. A figure begins with "≥" just when it's a lower bound. A recording has no movement from its first saturated sample on. | That such a lean doesn't overstate the true one by more than the error below. The bars' arrows. |
+| A saturated reading is a lower bound | A lean is labeled a lower bound just when one of its two sensors saturated, and a peak of shaking just when it covers a saturated sample. A figure begins with "≥" just when it's a lower bound, and its basis ends in "bound on the average" just when it's also an estimate. A recording has no movement from its first saturated sample on. | That such a lean doesn't overstate the true one, or for an estimate the true average, by more than the error below. The bars' arrows. |
 | Every span over the limit is listed | A span is listed as over just when the sensors around it were out of line by more than the limit, at some instant before either saturated. Any other is "Can't be ruled out" just when one of them saturated, or their furthest shift, with the most that it can read low by, would put that one story over. The ranking has all 21 spans, placed in the order of their figures. | Reading the limit that's typed, for every limit. That no shift reads lower than is allowed for, so that a span that really went over is always on one of the two lists. |
 | The headline agrees with the lists, and never counts an estimate as over without saying so | It begins with the number of spans that read over the limit, or else the number in doubt. If any are over, it says how many of those are estimates, saturated or not, and how many more can't be ruled out. | That it says nothing else, and leaves out a count of none. |
 | The page never declares the building safe | Nothing. | A tour of the page, with Help, Sensors, the debrief and the mildest findings, always finds the caution, and no phrase that isn't in site/src/approved_phrases.txt. Text that the tour doesn't show, such as a screen reader's labels, is only searched for a list of reassuring words. |
@@ -50,7 +50,7 @@ This is tested against the simulation's own answer, and not proved. `stet test` 
 - **A span that really went over the limit** is listed as over or as "Can't be ruled out", whatever the limit.
 - **A measured lean** is within 8% plus 0.33 mm of the true one. The 0.33 mm matters for the smallest leans, which can read half as much again. In Off Ibaraki drill 11, B1–1F leaned 0.76 mm and reads 42% high, because the sensors' zeros wander.
 - **An estimate** is within 10% plus 0.33 mm of the true average between its sensors.
-- **A lower bound** is no further than that above the true peak. Nor is it further than that below what had happened until a tenth of a second before a sensor saturated.
+- **A lower bound** is no further than that above the true peak, which for an estimate is the average's. Nor is it further than that below what had happened until a tenth of a second before a sensor saturated.
 - **The rhythm's "before" and "after" are within 2% of the tower's true periods.** Each dot is between those two, give or take 5%.
 - **The drift filter suits these sensors, and no others.** It needs a record that begins at rest and a zero that creeps slowly, and tests check that the drills have both. A sway of 10.13 cm that's there from the first sample, on a creep 300 times as fast, reads 16.78 cm after 80 s and is right after 200 s. On that creep alone it would be about 4% high.
 

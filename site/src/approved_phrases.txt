@@ -83,7 +83,7 @@ Time one sway
 Where to look first
 A lean of # is # cm sideways in a # m story. A smaller second number is worse.
 Team Rank Span Used for Peak lean At Basis From sensors Standing
-Estimate, lower bound
+Estimate, lower bound on the average
 # and #
 Not seen over
 Vault
@@ -117,8 +117,10 @@ How to read this page
 Close
 Lean: How far one floor was to the side of another at the same instant, over the height between them.
 Even a measured lean can be off by #% and a third of a millimeter, so one that's just under the limit may really be over it.
-Estimate (est.): The span lacks a sensor on its floor or its ceiling, so it gets the average lean between the nearest two. It may have leaned more.
+Estimate (est.): The span lacks a sensor on its floor or its ceiling, so it gets the average lean between the nearest two. It may have leaned more or less than its figure.
 Lower bound (≥): A sensor was shaken beyond its range. The lean counts only the time before that, so the real peak may be far higher.
+On an estimate, ≥ bounds only the average between its sensors, and not the span itself.
+A figure with ≥ has the same error as any other reading, so it can also be too high.
 Can't be ruled out: The span didn't read as over the limit, but may be.
 A sensor saturated, or the lean is too close to call, or it's an estimate that would be over if one story took the whole shift.
 Rhythm: The time that the tower itself takes for one sway. Each dot is fitted to ten seconds, and is left out where the fit is poor or a sensor saturated.

@@ -24,7 +24,7 @@ pub table basis_text(is_estimate: Bool, is_lower_bound: Bool) -> Str {
   false | false => "Measured"
   true  | false => "Estimate"
   false | true  => "Lower bound"
-  true  | true  => "Estimate, lower bound"
+  true  | true  => "Estimate, lower bound on the average"
 }
 
 // Only a span with its own sensors is given a bound of its own. Any other may have leaned less than

@@ -16,11 +16,13 @@ pub view Help(on.close) {
       </Term>
       <Term name="Estimate (est.)">
         "The span lacks a sensor on its floor or its ceiling, so it gets the average lean "
-        "between the nearest two. It may have leaned more."
+        "between the nearest two. It may have leaned more or less than its figure."
       </Term>
       <Term name="Lower bound (≥)">
         "A sensor was shaken beyond its range. The lean counts only the time before that, so "
-        "the real peak may be far higher."
+        "the real peak may be far higher. On an estimate, ≥ bounds only the average between its "
+        "sensors, and not the span itself. A figure with ≥ has the same error as any other "
+        "reading, so it can also be too high."
       </Term>
       <Term name="Can't be ruled out">
         "The span didn't read as over the limit, but may be. A sensor saturated, or the lean is too "

@@ -2,6 +2,12 @@
 .ranking :global(td), .ranking :global(th) { height: auto; padding: 6px 10px; font-size: 13px; white-space: nowrap }
 .ranking :global(tr:has(:checked)) { --row-background: var(--wash) }
 
+/* The longest basis wraps, or it would push the standing out of sight. A span's name doesn't wrap in its place. */
+@media (min-width: 761px) {
+  .ranking :global(td:nth-child(7)) { white-space: normal }
+  .link { white-space: nowrap }
+}
+
 /* A narrow window drops the time and the sensors, and a phone the use and the basis too. The lean still carries its own label. */
 @media (max-width: 1240px) {
   .ranking :global(:is(td, th):is(:nth-child(6), :nth-child(8))) { display: none }

@@ -1,4 +1,4 @@
-import test_tabs { open_tab }
+import test_tabs { css, open_tab }
 import ./steps { enter, texts }
 
 with test_tabs
@@ -10,7 +10,7 @@ test "each span has a row, which says what its figure rests on" {
   expect rows[0] == "1 12F–13F Dealing room 1/144 est. 32.50 s Estimate 12F and 15F Over the limit"
   expect rows[3] == "4 11F–12F Dealing room 1/152 32.50 s Measured 11F and 12F Over the limit"
   expect rows[19]
-    == "19 20F–Roof Machine room ≥ 1/497 est. 31.94 s Estimate, lower bound 19F and Roof Can't be ruled out"
+    == "19 20F–Roof Machine room ≥ 1/497 est. 31.94 s Estimate, lower bound on the average 19F and Roof Can't be ruled out"
   expect rows[20] == "21 B1–1F Vault 1/968 33.44 s Measured B1 and 1F Not seen over"
 }
 
@@ -25,6 +25,14 @@ test "a saturated estimate is called a bound on the average, and not on its own 
     == ["1", "≥ 1/117 est.", "Estimate, lower bound on the average"]
   expect texts(tab, "tr:has([aria-label='Send a team to 11F–12F']) {cells}")[1..]
     == ["≥ 1/301", "Lower bound"]
+}
+
+test "the longest basis leaves room for the standing" {
+  tab = open_tab("/")
+  for width in [1280, 1100, 800] {
+    tab.resize(width, 800)
+    expect not tab.overflows_horizontally(css(".ranking div"))
+  }
 }
 
 test "sorting by span goes up the tower, and keeps each one's rank" {
