@@ -1,7 +1,9 @@
 import test_tabs { css, open_tab }
-import ./steps { pixels_across, point_across, seconds_at, texts }
+import ./steps { enter, pixels_across, point_across, seconds_at, texts }
 
 with test_tabs
+
+const notice = "This sway is far from the tower's own rhythm. Try one where it sways freely, after the strong shaking."
 
 test "a peak is a lower bound only while a saturated sample is between the cursors" {
   tab = open_tab("/")
@@ -52,4 +54,21 @@ test "a sway from long before the playhead isn't timed in place of one that wasn
   tab.click("Time one sway")
   expect texts(tab, ".measurements dd")[0] == "60.00 s"
   expect tab.has_text(css("body"), "20F–Roof has no whole sway on record near 119.98 s")
+}
+
+// 110% of 2.34 s is 2.574 s, and 90% of 2.14 s is 1.926 s.
+test "a sway that's far from the rhythm is still timed, and gets a notice" {
+  (quake, number, rhythm, sway, is_far) = each(
+    ("Under Tokyo", "4", "2.14 s to 2.34 s", "2.44 s", false),
+    ("Under Tokyo", "3", "2.14 s to 2.21 s", "1.70 s", true),
+    ("Off Ibaraki", "4", "2.14 s to 2.14 s", "1.90 s", true),
+  )
+
+  tab = open_tab("/")
+  tab.click(quake)
+  enter(tab, "Drill no.", number)
+  tab.click("Time one sway")
+  expect texts(tab, ".rhythm .period").join(" to ") == rhythm
+  expect texts(tab, ".measurements dd")[0] == sway
+  expect tab.has_text(css("body"), notice) == is_far
 }
