@@ -1,4 +1,7 @@
-import test_tabs { css, open_tab }
+import random
+import test_tabs { BrowserTab, css, open_tab, wait }
+import ../drill/quake { Quake }
+import ./model { span_label }
 import ./steps { enter, pixels_across, point_across, seconds_at, texts }
 
 with test_tabs
@@ -71,4 +74,66 @@ test "a sway that's far from the rhythm is still timed, and gets a notice" {
   expect texts(tab, ".rhythm .period").join(" to ") == rhythm
   expect texts(tab, ".measurements dd")[0] == sway
   expect tab.has_text(css("body"), notice) == is_far
+}
+
+// Only a phone has the slider that goes straight to an instant.
+fn open_on_phone(quake: Quake, number: Int) -> BrowserTab {
+  tab = open_tab("/")
+  tab.resize(390, 800)
+  tab.click(quake.title)
+  enter(tab, "Drill no.", "{number}")
+  tab
+}
+
+// It first waits for any earlier notice to go.
+fn time_sway_at(tab: BrowserTab, instant: Int) {
+  wait(10s)
+  tab.type("Instant in the sketch", "{instant}")
+  tab.click("Time one sway")
+}
+
+fn hundredths(figure: Str) -> Int {
+  figure.replace(".", "").strip_suffix(" s")?.to_int() else panic("{figure} isn't a time")
+}
+
+test "a sway of exactly 110% of the longer period gets no notice, and the next longer one does" {
+  tab = open_on_phone(:beneath, 58)
+  expect texts(tab, ".rhythm .period")[1] == "2.20 s"
+  for (instant, sway, is_far) in [(2100, "2.42 s", false), (2040, "2.44 s", true)] {
+    time_sway_at(tab, instant)
+    expect texts(tab, ".measurements dd")[0] == sway
+    expect tab.has_text(css("body"), notice) == is_far
+  }
+}
+
+test "in drawn drills, the notice comes just when the figures on the page are over 10% apart" {
+  set_time_limit(120s)
+  var rng = random.new(1)
+  var kinds = Set<Text>()
+  for round in 0..6 {
+    tab = open_on_phone(Quake.all[round % 3], 1 + rng.below(9999))
+    periods = texts(tab, ".rhythm .period").map(hundredths).sorted()
+    for _ in 0..12 {
+      tab.click(span_label(rng.below(21)))
+      time_sway_at(tab, rng.below(3000))
+      sway = hundredths(texts(tab, ".measurements dd")[0])
+      kind = if tab.has_text(css("body"), "has no whole sway on record") {
+        "untimed"
+      } else if 100 * sway < 90 * periods[0] {
+        "quick"
+      } else if 100 * sway > 110 * periods[1] {
+        "slow"
+      } else {
+        "near"
+      }
+
+      expect tab.has_text(css("body"), notice) == (kind == "quick" or kind == "slow")
+      kinds.add(kind)
+    }
+
+    tab.close()
+  }
+
+  // The draws have to reach all four kinds.
+  expect kinds.size == 4
 }
