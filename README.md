@@ -20,7 +20,7 @@ The figures are for the first 1,000 drills of a quake, with the sensors as insta
 
 1. Choose a quake and a drill number, and enter a lean limit. A number always gives the same records, and hides one weak story.
 2. Drag across the traces, or press Play, to bend the tower. The tabs show the recorded shaking, and the movement with its drift and without. Zoom with the slider, a pinch or Ctrl-scroll, and pan with Shift-drag.
-3. Drag cursors A and B to measure time and peak shaking. "Time one sway" puts them on two crests of the chosen span's lean, if it has a sway within five seconds of the playhead.
+3. Drag cursors A and B to measure time and peak shaking. "Time one sway" puts them on two crests of the chosen span's lean, if it has a sway within five seconds of the playhead. A notice says when that sway is under 90% of the shorter of the rhythm's "Before" and "After", or over 110% of the longer, going by the figures as shown.
 4. Tick three spans in the ranking to send your teams, and then see what really happened.
 5. Open Sensors to record the same quake with more sensors, or better ones.
 
@@ -37,7 +37,7 @@ A span is the story between two neighboring floors. The proofs are about the fun
 | The headline agrees with the lists, and never counts an estimate as over without saying so | It begins with the number of spans that read over the limit, or else the number in doubt. If any are over, it says how many of those are estimates, saturated or not, and how many more can't be ruled out. | That it says nothing else, and leaves out a count of none. |
 | The page never declares the building safe | Nothing. | A tour of the page, with Help, Sensors, the debrief and the mildest findings, always finds the caution, and no phrase that isn't in site/src/approved_phrases.txt. Text that the tour doesn't show, such as a screen reader's labels, is only searched for a list of reassuring words. |
 
-It's also proved that a sensor's peak shaking is its largest sample in the time that's asked for, that its figure is that sample in gal, and that the hardest shaken floors are those with the highest peak. The zoom stays inside the record, and pointing at the traces picks an instant that's in sight. A sway that's timed is within five seconds of the playhead. A plan has at most three teams, and a tick changes no other span. The debrief's overlooked spans are just those that really went over and didn't read as over.
+It's also proved that a sensor's peak shaking is its largest sample in the time that's asked for, that its figure is that sample in gal, and that the hardest shaken floors are those with the highest peak. The zoom stays inside the record, and pointing at the traces picks an instant that's in sight. A sway that's timed is within five seconds of the playhead, and is called far from the rhythm just when it's beyond that 90% or 110%, and never when the rhythm couldn't be compared. Rounding those periods, and showing the notice, are only tested. A plan has at most three teams, and a tick changes no other span. The debrief's overlooked spans are just those that really went over and didn't read as over.
 
 The simulation, the rhythm, the sketch, finding a sway's crests, the gestures and the rest of the debrief are only tested. That a record has 6,000 samples, and that the sensors run in order from the basement to the roof, is checked at run time wherever the compiler can't prove it.
 

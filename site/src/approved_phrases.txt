@@ -78,6 +78,7 @@ Peak shaking between them # gal
 (# floors)
 Time one sway
 # has no whole sway on record near # s. Choose another time or span.
+This sway is far from the tower's own rhythm. Try one where it sways freely, after the strong shaking.
 
 // The ranking
 Where to look first

@@ -116,6 +116,9 @@ test "every screen shows the caution, and only phrases that have been approved" 
     tour.rehearse()
   }
 
+  // This drill's furthest lean is in a sway that's far from the rhythm.
+  tour.click("Time one sway")
+
   // This is the mildest page of all, where every span is measured and none is over.
   for target in ["Next drill", "Sensors", "Every floor", "Done"] { tour.click(target) }
   tour.rehearse()

@@ -127,3 +127,28 @@ pub fn Comparison.change(self) -> Change {
   if percent >= noticeable_percent { return :slower }
   if percent <= -noticeable_percent { :quicker } else { :none_seen }
 }
+
+pub type ShownSeconds = Decimal(2)
+
+pub fn as_shown(period: F64) -> ShownSeconds {
+  ShownSeconds.read(period.to_fixed(2)) else panic("a fitted period is finite")
+}
+
+// Whether a sway of this many samples contradicts the rhythm. It goes by the figures as they're
+// shown, so that a planner who checks it gets the same answer.
+pub fn is_far_from_rhythm(sway_count: Int, comparison: Comparison?) -> Bool {
+  claim if comparison is none { not result }
+  claim if comparison is some(found) {
+    // These are all in hundredths of a second.
+    sway = 2 * sway_count
+    (before, after) = (as_shown(found.before).units, as_shown(found.after).units)
+    result
+      == ((100 * sway < 90 * before and 100 * sway < 90 * after)
+        or (100 * sway > 110 * before and 100 * sway > 110 * after))
+  }
+
+  found = comparison else return false
+  (before, after) = (as_shown(found.before), as_shown(found.after))
+  sway = ShownSeconds.units(sway_count * 100 / per_second)
+  sway * 10 < min(before, after) * 9 or sway * 10 > max(before, after) * 11
+}

@@ -24,6 +24,17 @@ test "a change of under 3% isn't reported" {
   expect changes == [:quicker, :none_seen, :none_seen, :slower]
 }
 
+// Each pair is shown as 2.00 s and 2.20 s, so the edges are at 1.80 s and 2.42 s.
+test "a sway is far from the rhythm only beyond 90% and 110% of the figures that are shown" {
+  (before, after) = each((2.0, 2.2), (2.2, 2.0), (2.004, 2.196), (1.996, 2.204))
+  expect [89, 90, 105, 121, 122].map(count => is_far_from_rhythm(count, Comparison {
+    before,
+    after,
+  })) == [true, false, false, false, true]
+}
+
+expect not is_far_from_rhythm(1, none)
+
 test "the beats around a saturated sample have no period" {
   var shaking = ringing(2.0, 2.0)
   shaking[2025] = 10_000

@@ -2,6 +2,7 @@
 import icons { Icon }
 import page
 import widgets/toasts
+import ../rules/rhythm { is_far_from_rhythm }
 import ../rules/tower { floor_name, span_name }
 import ../rules/wording { shaking_text, time_text }
 import ../rules/sampling { last_instant }
@@ -75,6 +76,10 @@ fn time_one_sway() {
   if not cursors.fit_to_one_sway() {
     toasts.show(
       "{span_name(replay.span)} has no whole sway on record near {time_text(replay.now)}. Choose another time or span."
+    )
+  } else if is_far_from_rhythm(cursors.to - cursors.from, drill.rhythm_change) {
+    toasts.show(
+      "This sway is far from the tower's own rhythm. Try one where it sways freely, after the strong shaking."
     )
   }
 }

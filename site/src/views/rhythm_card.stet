@@ -1,6 +1,6 @@
 // The tower's natural rhythm before the quake and after it.
 import math { tau }
-import ../rules/rhythm { Comparison, noticeable_percent }
+import ../rules/rhythm { Comparison, as_shown, noticeable_percent }
 import ../state/drill
 
 pub view RhythmCard() {
@@ -27,7 +27,7 @@ view Period(name: Str, seconds: F64) {
         <path d={wave(seconds)}/>
       </svg>
     </dd>
-    <dd class="period">"{seconds.to_fixed(2)} s"</dd>
+    <dd class="period">"{as_shown(seconds)} s"</dd>
   </div>
 }
 
