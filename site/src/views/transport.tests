@@ -16,6 +16,23 @@ test "the record plays in real time, until it's paused or scrubbed" {
   expect seconds_at(tab, "Time") == 0.0
 }
 
+test "holding P plays throughout, and the next press pauses" {
+  tab = open_tab("/")
+  tab.key_down("p")
+  for _ in 0..3 {
+    wait(1s)
+    tab.key_repeat("p")
+    expect tab.is_visible("Pause")
+  }
+
+  tab.key_up("p")
+  wait(1s)
+  expect seconds_at(tab, "Time").is_near(36.5, 0.07)
+  tab.press("p")
+  wait(1s)
+  expect tab.is_visible("Play") and seconds_at(tab, "Time").is_near(36.5, 0.07)
+}
+
 test "playing stops at the end, and then starts over at the first tremor" {
   tab = open_tab("/")
   tab.press_in(css("#scrubber"), "end")
