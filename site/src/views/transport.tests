@@ -33,6 +33,33 @@ test "holding P plays throughout, and the next press pauses" {
   expect tab.is_visible("Play") and seconds_at(tab, "Time").is_near(36.5, 0.07)
 }
 
+test "any key that plays or pauses does so once for each press, however long it's held" {
+  tab = open_tab("/")
+  tab.focus("Play")
+  var is_playing = false
+  for key in ["p", "enter", "space"] {
+    for repeats in [0, 1, 1, 2, 2, 9, 9] {
+      tab.key_down(key)
+      var seen: List<Bool> = [tab.is_visible("Pause")]
+      for _ in 0..repeats {
+        tab.key_repeat(key)
+        seen.push(tab.is_visible("Pause"))
+      }
+
+      tab.key_up(key)
+      is_playing = not is_playing
+      expect seen == List.filled(repeats + 1, seen[0]) and tab.is_visible("Pause") == is_playing
+    }
+  }
+}
+
+test "a held key still goes on zooming" {
+  tab = open_tab("/")
+  tab.key_down("i")
+  for _ in 0..5 { tab.key_repeat("i") }
+  expect tab.is_disabled("Zoom in")
+}
+
 test "playing stops at the end, and then starts over at the first tremor" {
   tab = open_tab("/")
   tab.press_in(css("#scrubber"), "end")
