@@ -19,7 +19,7 @@ The figures are for the first 1,000 drills of a quake, with the sensors as insta
 ## Using it
 
 1. Choose a quake and a drill number, and enter a lean limit. A number always gives the same records, and hides one weak story.
-2. Drag across the traces, or press Play, to bend the tower. The tabs show the recorded shaking, and the movement with its drift and without. Zoom with the slider, a pinch or Ctrl-scroll, and pan with Shift-drag.
+2. Drag across the traces, or press Play, to bend the tower. P plays or pauses, once for each press, however long it's held. The tabs show the recorded shaking, and the movement with its drift and without. Zoom with the slider, a pinch or Ctrl-scroll, and pan with Shift-drag.
 3. Drag cursors A and B to measure time and peak shaking. "Time one sway" puts them on two crests of the chosen span's lean, if it has a sway within five seconds of the playhead. A notice says when that sway is under 90% of the shorter of the rhythm's "Before" and "After", or over 110% of the longer, going by the figures as shown.
 4. Tick three spans in the ranking to send your teams, and then see what really happened.
 5. Open Sensors to record the same quake with more sensors, or better ones.

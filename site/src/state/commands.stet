@@ -19,7 +19,8 @@ var listener = shortcuts.Listener()
 pub fn press(key: KeyEvent) {
   chosen = @listener.press(key, all) else return
   match chosen {
-    :play => replay.toggle_playing()
+    // A held key repeats, which suits the others but would flicker between play and pause.
+    :play => if not key.repeat { replay.toggle_playing() }
     :place_a => cursors.move(:a, replay.now)
     :place_b => cursors.move(:b, replay.now)
     :zoom_in => replay.zoom(2.0)
