@@ -7,11 +7,7 @@ import ./views/steps { enter_limit, texts }
 const caution = "They can't show that the building is safe."
 
 const approved_text: Str = embed "approved_phrases.txt"
-const app_source = embed "app.stet"
-const drill_sources = embed "drill/"
-const rules_sources = embed "rules/"
-const state_sources = embed "state/"
-const views_sources = embed "views/"
+const source_folder: [(Str, Str)] = embed "../src/"
 
 const reassurances = [
   "safe", "safer", "safest", "safely", "safety", "secure", "sound", "stable", "intact", "undamaged",
@@ -50,19 +46,35 @@ test is_reassuring {
   "No clear change in its rhythm"              => false
 }
 
-test "the source has no reassuring words, outside its comments" {
-  var files: List<(Str, [u8])> = [("app.stet", app_source)]
-  for file in drill_sources { files.push(file) }
-  for file in rules_sources { files.push(file) }
-  for file in state_sources { files.push(file) }
-  for file in views_sources { files.push(file) }
-  files.retain(((name, _)) => not name.ends_with(".tests"))
+// The files that the page is made from.
+fn sources() -> List<(Str, Str)> {
+  source_folder.filter(
+    ((name, _)) => not name.ends_with(".tests") and not name.starts_with("approved_")
+  )
+}
 
-  expect files.count(((_, bytes)) => bytes.contains(caution)) == 1
-  for (name, bytes) in files {
-    source = bytes.utf8() else panic("{name} isn't text")
-    expect uncommented_lines(source).filter(line => is_reassuring(line)) == []
-  }
+// What a file says that shouldn't be there.
+fn objections(source: Str) -> List<Text> {
+  uncommented_lines(source).filter(line => is_reassuring(line)).map(line => Text(line))
+}
+
+test "the source has no reassuring words, outside its comments" {
+  expect sources().count(((_, source)) => source.contains(caution)) == 1
+  for (_, source) in sources() { expect objections(source) == [] }
+}
+
+test "an edit to a screen reader's label, or to a note that no drill brings up, is caught" {
+  (file, before, after) = each(
+    (
+      "views/sketch.stet",
+      "The swaying tower, and",
+      "The swaying tower, which can be reoccupied, and",
+    ),
+    ("views/rhythm_card.stet", "has no clear sway.", "has no clear sway. Staff may go back in."),
+  )
+
+  (_, source) = sources().first_where(((name, _)) => name == file) else panic("{file} has gone")
+  expect objections(source.replace(before, after)) != []
 }
 
 expect uncommented_lines(approved_text).filter(line => is_reassuring(line)) == []
