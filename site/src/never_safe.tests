@@ -8,6 +8,8 @@ const caution = "They can't show that the building is safe."
 
 const approved_text: Str = embed "approved_phrases.txt"
 const source_folder: [(Str, Str)] = embed "../src/"
+const page_html: Str = embed "../index.html"
+const page_css: Str = embed "../style.css"
 
 const reassurances = [
   "safe", "safer", "safest", "safely", "safety", "secure", "sound", "stable", "intact", "undamaged",
@@ -48,19 +50,23 @@ test is_reassuring {
 
 // The files that the page is made from.
 fn sources() -> List<(Str, Str)> {
-  source_folder.filter(
+  var files = source_folder.filter(
     ((name, _)) => not name.ends_with(".tests") and not name.starts_with("approved_")
   )
+
+  files.push(("index.html", page_html))
+  files.push(("style.css", page_css))
+  files
 }
 
 // What a file says that shouldn't be there.
-fn objections(source: Str) -> List<Text> {
+fn objections(name: Str, source: Str) -> List<Text> {
   uncommented_lines(source).filter(line => is_reassuring(line)).map(line => Text(line))
 }
 
 test "the source has no reassuring words, outside its comments" {
   expect sources().count(((_, source)) => source.contains(caution)) == 1
-  for (_, source) in sources() { expect objections(source) == [] }
+  for (name, source) in sources() { expect objections(name, source) == [] }
 }
 
 test "an edit to a screen reader's label, or to a note that no drill brings up, is caught" {
@@ -74,7 +80,46 @@ test "an edit to a screen reader's label, or to a note that no drill brings up, 
   )
 
   (_, source) = sources().first_where(((name, _)) => name == file) else panic("{file} has gone")
-  expect objections(source.replace(before, after)) != []
+  expect objections(file, source.replace(before, after)) != []
+}
+
+// A sentence or a label begins with a capital, which is all that this knows about the source.
+test "words that are slipped into any sentence or label in the source are caught" {
+  slipped = each("Staff may go back in. ", "20階まで入館可 ")
+  var tried = 0
+  for (name, source) in sources() {
+    for at in 0..source.size - 2 {
+      if source[at] != '"' or source[at + 1] is not 'A'..='Z' or source[at + 2] is not 'a'..='z' {
+        continue
+      }
+
+      edited = "{source[..at + 1]}{slipped}{source[at + 1..]}"
+      if objections(name, edited) == [] { panic("{name} may say {edited[at..].first_bytes(70)}") }
+      tried += 1
+    }
+  }
+
+  expect tried > 100
+}
+
+test "so are words in any other place that could show or speak them" {
+  (name, source) = each(
+    ("new.stet", `<img alt="go back in"/>`),
+    ("new.stet", `<p class="note" title="go back in" aria-description={note}></p>`),
+    ("new.stet", `<svg><title>"go back in"</title></svg>`),
+    ("new.stet", `toasts.show("{if is_mild { "go back in" } else { "" }}")`),
+    ("new.stet", `<a href="https://example.com">"go back in"</a>`),
+    ("new.stet", `<p>{'✓'}</p>`),
+    ("new.stet", `<p>"\u{2713}"</p>`),
+    ("new.stet", "const note = `go back in`"),
+    ("new.stet", "const note = \"\"\"\n  \"go back in\"\n  \"\"\""),
+    ("new.stet", "test \"a test\" \{\n  expect true\n\}\n\nconst note = \"go back in\""),
+    ("new.css", `/* It's a note. */ .note::after { content: 'go back in' }`),
+    ("index.html", "<body><noscript>go back in</noscript></body>"),
+    ("embedded.txt", "go back in"),
+  )
+
+  expect objections(name, source) != []
 }
 
 expect uncommented_lines(approved_text).filter(line => is_reassuring(line)) == []
