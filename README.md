@@ -35,7 +35,7 @@ A span is the story between two neighboring floors. The proofs are about the fun
 | A saturated reading is a lower bound | A lean is labeled a lower bound just when one of its two sensors saturated, and a peak of shaking just when it covers a saturated sample. A figure begins with "≥" just when it's a lower bound, and its basis ends in "bound on the average" just when it's also an estimate. A recording has no movement from its first saturated sample on. | That such a lean doesn't overstate the true one, or for an estimate the true average, by more than the error below. The bars' arrows. |
 | Every span over the limit is listed | A span is listed as over just when the sensors around it were out of line by more than the limit, at some instant before either saturated. Any other is "Can't be ruled out" just when one of them saturated, or their furthest shift, with the most that it can read low by, would put that one story over. The ranking has all 21 spans, placed in the order of their figures. | Reading the limit that's typed, for every limit. That no shift reads lower than is allowed for, so that a span that really went over is always on one of the two lists. |
 | The headline agrees with the lists, and never counts an estimate as over without saying so | It begins with the number of spans that read over the limit, or else the number in doubt. If any are over, it says how many of those are estimates, saturated or not, and how many more can't be ruled out. | That it says nothing else, and leaves out a count of none. |
-| The page never declares the building safe | Nothing. | A tour of the page, with Help, Sensors, the debrief and the mildest findings, always finds the caution, and no phrase that isn't in site/src/approved_phrases.txt. Text that the tour doesn't show, such as a screen reader's labels, is only searched for a list of reassuring words. |
+| The page never declares the building safe, to the eye or to a screen reader | Nothing. | A tour of the page, with Help, Sensors, the debrief and the mildest findings, always finds the caution, and no phrase that isn't in site/src/approved_phrases.txt. Every string in the source, the style sheets and index.html is made of those phrases, or is in approved_strings.txt beside it. That covers the page's own labels for screen readers, and wording that no drill brings up. It doesn't cover pictures, or, outside the tour's visible text, the words of Stet's widgets and those that code builds from names or from other approved strings. |
 
 It's also proved that a sensor's peak shaking is its largest sample in the time that's asked for, that its figure is that sample in gal, and that the hardest shaken floors are those with the highest peak. The zoom stays inside the record, and pointing at the traces picks an instant that's in sight. A sway that's timed is within five seconds of the playhead, and is called far from the rhythm just when it's beyond that 90% or 110%, and never when the rhythm couldn't be compared. Rounding those periods, and showing the notice, are only tested. A plan has at most three teams, and a tick changes no other span. The debrief's overlooked spans are just those that really went over and didn't read as over.
 

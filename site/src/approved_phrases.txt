@@ -1,5 +1,6 @@
 // Every phrase that the page shows on the tour in never_safe.tests. Before you add one, ask whether
 // a planner could take it to mean that the building is safe. A # stands for a number or a floor.
+// What the tour doesn't show goes in approved_strings.txt.
 
 // The masthead and the sensors
 How the Building Swayed
@@ -64,9 +65,11 @@ Shaking
 With drift
 Movement
 Drag across the traces to bend the tower.
-Acceleration, as it was recorded. Each trace spans # gal.
-Integrated as it is, a sensor's tiny error walks the floor away. Each trace spans # cm.
-Where each floor was, with the drift removed. Each trace spans # cm.
+Acceleration, as it was recorded.
+Integrated as it is, a sensor's tiny error walks the floor away.
+Where each floor was, with the drift removed.
+Each trace spans # gal.
+Each trace spans # cm.
 Peak, A–B
 Unknown after the sensor saturated
 Lean
@@ -116,16 +119,18 @@ Next drill
 // Help
 How to read this page
 Close
-Lean: How far one floor was to the side of another at the same instant, over the height between them.
+How far one floor was to the side of another at the same instant, over the height between them.
 Even a measured lean can be off by #% and a third of a millimeter, so one that's just under the limit may really be over it.
-Estimate (est.): The span lacks a sensor on its floor or its ceiling, so it gets the average lean between the nearest two. It may have leaned more or less than its figure.
-Lower bound (≥): A sensor was shaken beyond its range. The lean counts only the time before that, so the real peak may be far higher.
+The span lacks a sensor on its floor or its ceiling, so it gets the average lean between the nearest two. It may have leaned more or less than its figure.
+A sensor was shaken beyond its range. The lean counts only the time before that, so the real peak may be far higher.
 On an estimate, ≥ bounds only the average between its sensors, and not the span itself.
 A figure with ≥ has the same error as any other reading, so it can also be too high.
-Can't be ruled out: The span didn't read as over the limit, but may be.
+The span didn't read as over the limit, but may be.
 A sensor saturated, or the lean is too close to call, or it's an estimate that would be over if one story took the whole shift.
-Rhythm: The time that the tower itself takes for one sway. Each dot is fitted to ten seconds, and is left out where the fit is poor or a sensor saturated.
-Gal: An acceleration of # cm/s². Gravity is # gal.
+Rhythm:
+The time that the tower itself takes for one sway. Each dot is fitted to ten seconds, and is left out where the fit is poor or a sensor saturated.
+Gal:
+An acceleration of # cm/s². Gravity is # gal.
 Getting around
 Drag across the traces, or use the arrow keys there. Pinch or Ctrl-scroll to zoom, and Shift-drag to pan. Click a span anywhere to jump to its peak.
 Play or pause P

@@ -1,12 +1,18 @@
 // The page never declares the building safe. No list has every way of saying that, so the page may
-// only show phrases that someone has read. The source is searched too, for the screens that the
-// tour can't reach and for what only a screen reader says.
+// only have wording that someone has read. A tour checks what its screens show. The source's
+// strings are checked too, for the screens that the tour can't reach and for what only a screen
+// reader says.
 import test_tabs { BrowserTab, css, open_tab }
+import ./strings { strings_in }
 import ./views/steps { enter_limit, texts }
 
 const caution = "They can't show that the building is safe."
 
-const approved_text: Str = embed "approved_phrases.txt"
+const phrases_text: Str = embed "approved_phrases.txt"
+const strings_text: Str = embed "approved_strings.txt"
+const approved_phrases = uncommented_lines(phrases_text).map(words_of)
+const approved_strings = uncommented_lines(strings_text).map(line => Text(line))
+
 const source_folder: [(Str, Str)] = embed "../src/"
 const page_html: Str = embed "../index.html"
 const page_css: Str = embed "../style.css"
@@ -26,7 +32,8 @@ fn words_of(text: Str) -> List<Text> {
 
   var words = List<Text>()
   for word in plain.words() {
-    if not word.bytes.any(byte => byte.is_digit()) { words.push(word) }
+    digits = word.strip_prefix("B") else word.strip_suffix("F") else word
+    if digits.parse_digits(10) is none { words.push(word) }
   }
 
   words
@@ -50,23 +57,52 @@ test is_reassuring {
 
 // The files that the page is made from.
 fn sources() -> List<(Str, Str)> {
-  var files = source_folder.filter(
-    ((name, _)) => not name.ends_with(".tests") and not name.starts_with("approved_")
-  )
+  lists = ["approved_phrases.txt", "approved_strings.txt"]
+  var files = source_folder.filter(((name, _)) => not (name.ends_with(".tests") or lists.has(name)))
 
   files.push(("index.html", page_html))
   files.push(("style.css", page_css))
   files
 }
 
-// What a file says that shouldn't be there.
-fn objections(name: Str, source: Str) -> List<Text> {
-  uncommented_lines(source).filter(line => is_reassuring(line)).map(line => Text(line))
+// Reads a text as one approved phrase after another, as far as it can. It gives those phrases, and
+// the words that are left.
+fn read_phrases(text: Str) -> (List<Text>, Text) {
+  words = words_of(text)
+  var phrases = List<Text>(), at = 0
+  while at < words.size {
+    fitting =
+      approved_phrases.filter(phrase => words[at..min(at + phrase.size, words.size)] == phrase)
+    longest = fitting.max_by(phrase => phrase.size) else break
+    phrases.push(longest.join(" "))
+    at += longest.size
+  }
+
+  (phrases, words[at..].join(" "))
+}
+
+// A file's strings that aren't made of the tour's phrases, and so have to be approved one by one.
+fn strings_beyond_tour(name: Str, source: Str) -> List<Text> {
+  strings_in(name, source).filter(string => not read_phrases(string).1.is_empty())
+}
+
+fn unapproved(name: Str, source: Str) -> List<Text> {
+  strings_beyond_tour(name, source).filter(string => not approved_strings.has(string))
 }
 
 test "the source has no reassuring words, outside its comments" {
   expect sources().count(((_, source)) => source.contains(caution)) == 1
-  for (name, source) in sources() { expect objections(name, source) == [] }
+  for (_, source) in sources() {
+    expect uncommented_lines(source).filter(line => is_reassuring(line)) == []
+  }
+}
+
+test "every string in the source has been approved, whether or not any screen shows it" {
+  expect sources().flat_map(((name, source)) => unapproved(name, source)) == []
+
+  // A line that's no longer needed would let that string come back anywhere, unread.
+  needed = sources().flat_map(((name, source)) => strings_beyond_tour(name, source))
+  expect approved_strings.filter(string => not needed.has(string)) == []
 }
 
 test "an edit to a screen reader's label, or to a note that no drill brings up, is caught" {
@@ -80,7 +116,7 @@ test "an edit to a screen reader's label, or to a note that no drill brings up, 
   )
 
   (_, source) = sources().first_where(((name, _)) => name == file) else panic("{file} has gone")
-  expect objections(file, source.replace(before, after)) != []
+  expect unapproved(file, source.replace(before, after)) != []
 }
 
 // A sentence or a label begins with a capital, which is all that this knows about the source.
@@ -94,7 +130,7 @@ test "words that are slipped into any sentence or label in the source are caught
       }
 
       edited = "{source[..at + 1]}{slipped}{source[at + 1..]}"
-      if objections(name, edited) == [] { panic("{name} may say {edited[at..].first_bytes(70)}") }
+      if unapproved(name, edited) == [] { panic("{name} may say {edited[at..].first_bytes(70)}") }
       tried += 1
     }
   }
@@ -119,25 +155,18 @@ test "so are words in any other place that could show or speak them" {
     ("embedded.txt", "go back in"),
   )
 
-  expect objections(name, source) != []
+  expect unapproved(name, source) != []
 }
 
-expect uncommented_lines(approved_text).filter(line => is_reassuring(line)) == []
+expect uncommented_lines(phrases_text).filter(line => is_reassuring(line)) == []
 
-type Tour { tab: BrowserTab, approved: List<List<Text>>, seen: Set<Text> = Set() }
+type Tour { tab: BrowserTab, seen: Set<Text> = Set() }
 
-// Reads the whole page as one approved phrase after another.
 fn Tour.read_page(edit self) {
   expect @tab.has_text(css(".findings"), caution)
-  words = words_of("{@tab.title()} {texts(@tab, "body").join(" ")}")
-  var at = 0
-  while at < words.size {
-    fitting = @approved.filter(phrase => words[at..min(at + phrase.size, words.size)] == phrase)
-    longest = fitting.max_by(phrase => phrase.size)
-      else panic("this isn't approved: {words[at..min(at + 12, words.size)].join(" ")}")
-    @seen.add(longest.join(" "))
-    at += longest.size
-  }
+  (phrases, rest) = read_phrases("{@tab.title()} {texts(@tab, "body").join(" ")}")
+  if not rest.is_empty() { panic("this isn't approved: {rest.first_bytes(80)}") }
+  for phrase in phrases { @seen.add(phrase) }
 }
 
 fn Tour.click(edit self, target: Str) {
@@ -163,7 +192,7 @@ fn Tour.rehearse(edit self) {
 test "every screen shows the caution, and only phrases that have been approved" with test_tabs {
   set_time_limit(120s)
   tab = open_tab("/")
-  var tour = Tour { tab, approved: uncommented_lines(approved_text).map(words_of) }
+  var tour = Tour { tab }
   for target in ["Sensors", "Done", "With drift", "Movement", "Play", "Pause", "Help", "Close"] {
     tour.click(target)
   }
@@ -192,6 +221,8 @@ test "every screen shows the caution, and only phrases that have been approved" 
   tour.click("Time one sway")
 
   // A phrase that's never seen means that the tour misses a screen, or that the list is stale.
-  expect tour.approved.map(phrase => phrase.join(" ")).filter(phrase => not tour.seen.has(phrase))
+  expect approved_phrases
+      .map(phrase => phrase.join(" "))
+      .filter(phrase => not tour.seen.has(phrase))
     == []
 }
