@@ -6,16 +6,6 @@ A drill for a Japanese bank's contingency planners: after a quake, which floors 
     stet test --scripts # some of the tests need Chromium
     stet prove
 
-## Open questions for the owner
-
-The figures are for the first 1,000 drills of a quake, with the sensors as installed and a limit of 1/200.
-
-1. **Is "Can't be ruled out" too cautious?** It takes every span that may really be over, so that none is missed. That puts a few spans in doubt in half of the Off Ibaraki drills, where none is over. Listing only what reads as over would miss 7% of the Nankai Trough's spans that really are.
-2. **Should a figure with "≥" be a bound on that very span?** It's the reading until a sensor saturated. As an estimate it bounds the average, and in Under Tokyo 7% of those are above the span's true lean: in drill 685, 12F–13F reads "≥ 1/117 est." and really leaned 1/170. A measured one can be a few percent high. The alternative is to take the error off a measured figure, and to give none for a saturated estimate.
-3. **Should a saturated span rank higher?** It's ranked by its figure. In 75 Under Tokyo drills, that puts the span that really leaned furthest below tenth place, as in drill 8. The alternative is to rank saturated spans first, or apart.
-4. **Should the headline count estimates apart?** "12 spans leaned past 1/200" includes them, and about 5% of the spans listed as over really weren't. It could say how many are estimates.
-5. **Should a rehearsal be kept?** A reload forgets the teams, the limit and the sensors, and another quake or number clears the teams without asking.
-
 ## Using it
 
 1. Choose a quake and a drill number, and enter a lean limit. A number always gives the same records, and hides one weak story.
@@ -57,10 +47,16 @@ This is tested against the simulation's own answer, and not proved. `stet test` 
 ## Decisions and limits
 
 - **A saturated sensor's movement stops where it saturates.** Integrating a clipped record can give too much as easily as too little, so going on wouldn't give a lower bound. The bound can therefore be far below the true peak.
-- **An estimate is the average between two sensors,** so the spans between them share a figure and a rank. Any one of them may have taken the whole shift, so an estimate of 1/799 over four stories can't be ruled out at a limit of 1/200. Where an estimate is also a lower bound, it's a bound on that average.
+- **An estimate is the average between two sensors,** so the spans between them share a figure and a rank. Any one of them may have taken the whole shift, so an estimate of 1/799 over four stories can't be ruled out at a limit of 1/200.
+- **A figure with "≥" is the reading until a sensor saturated, with no error taken off.** On an estimate it bounds only the average, as its basis and Help say. In Under Tokyo 685, 12F–13F reads "≥ 1/117 est." and really leaned 1/170. A measured one has the same error as any other reading.
+- **A saturated span ranks by its figure,** though that can put the span that really leaned furthest below tenth place, as in Under Tokyo 8. In 400 Under Tokyo drills, ranking saturated spans first cut the top three's reach from 1.6 of the worst three to about 1.1.
+- **The headline says what the records read,** as in "12 spans read over 1/200 (11 estimated), and 7 more can't be ruled out". An estimate that's also a lower bound counts as estimated. Spans that are only in doubt aren't split into measured and estimated, there or in "4 spans may have leaned past 1/200".
+- **"Can't be ruled out" takes every span that may really be over,** since a missed span costs more than a wasted visit. That puts a few spans in doubt in half of the Off Ibaraki drills, where none is over.
 - **A span that reads just under the limit can't be ruled out,** since a reading can be low by 8% plus 0.33 mm. At a limit of 1/200, that's a measured 4 m story that reads from 1/200 to 1/221. The debrief names the spans that really went over and didn't read so.
 - **A lean that equals the limit isn't over it.** The N of 1/N is rounded down, so the figure always agrees with the list.
 - **The rhythm** is fitted to ten seconds of the roof's and the basement's records at a time. It has gaps where the fit is poor, as it often is when the main shaking begins, or a sensor saturated. "Before" and "after" are the medians of the first and last 20 seconds, and a change that rounds to under 3% isn't called one.
+- **The error in leans of about a millimeter stays,** as "How close the readings are" gives it.
+- **The page saves nothing, for now.** A reload forgets the teams, the limit and the sensors, and another quake or number clears the teams without asking.
 - The tower sways in one direction, never twists and keeps no permanent tilt. The quakes are made up, and only named after real places. This is for rehearsal, and not for assessing a real building.
 
 ## The code
