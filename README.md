@@ -11,8 +11,18 @@ A drill for a Japanese bank's contingency planners: after a quake, which floors 
 1. Choose a quake and a drill number, and enter a lean limit. A number always gives the same records, and hides one weak story.
 2. Drag across the traces, or press Play, to bend the tower. P plays or pauses, once for each press, however long it's held. The tabs show the recorded shaking, and the movement with its drift and without. Zoom with the slider, a pinch or Ctrl-scroll, and pan with Shift-drag.
 3. Drag cursors A and B to measure time and peak shaking. "Time one sway" puts them on two crests of the chosen span's lean, if it has a sway within five seconds of the playhead. A notice says when that sway is under 90% of the shorter of the rhythm's "Before" and "After", or over 110% of the longer, going by the figures as shown.
-4. Tick three spans in the ranking to send your teams, and then see what really happened.
+4. Tick one to three spans in the ranking, press "Send teams", and read their reports. After up to four rounds, see what really happened.
 5. Open Sensors to record the same quake with more sensors, or better ones.
+
+## Rounds and reports
+
+- **The four rounds report at 30, 60, 90 and 120 min,** and can't be undone. No span is visited twice. The answer can be shown once a round has been sent, which ends the drill and drops any unsent ticks.
+- **A report goes by the span's true peak lean,** whatever the limit and the sensors. It's Severe over 1/100, Heavy over 1/150, Moderate over 1/200, Light over 1/300, and otherwise "No damage seen, but finishes can hide it". Equal isn't over.
+- **A report is "Worse than it read"** when it's graver than the span's present figure would give, even if that's an estimate or a lower bound.
+- **The log** has the earliest round first, and the lower span first within a round. The ranking and the sketch mark visited spans in words. Reports change no figure, rank, standing, headline or list of findings.
+- **"Still to visit"** has every unvisited span that's over the limit or can't be ruled out, so each such span has a report or a place there, and never both. Critical spans (Data center, Settlements and Dealing room) come first, and otherwise it follows the ranking.
+- **Until the answer is shown, the page tells nothing beyond the records,** except the reports. The debrief then gives each visited span's true lean, when each of the worst three was reached, the weak story, and the spans that were really over the limit and never visited, worst first.
+- **Changing the limit or the sensors keeps the rounds and reports.** Another quake or number clears them, and asks first from the first round until the answer is shown. "Next drill" doesn't ask.
 
 ## The rules that it keeps
 
@@ -25,7 +35,7 @@ A span is the story between two neighboring floors. The proofs are about the fun
 | A saturated reading is a lower bound | A lean is labeled a lower bound just when one of its two sensors saturated, and a peak of shaking just when it covers a saturated sample. A figure begins with "≥" just when it's a lower bound, and its basis ends in "bound on the average" just when it's also an estimate. A recording has no movement from its first saturated sample on. | That such a lean doesn't overstate the true one, or for an estimate the true average, by more than the error below. The bars' arrows. |
 | Every span over the limit is listed | A span is listed as over just when the sensors around it were out of line by more than the limit, at some instant before either saturated. Any other is "Can't be ruled out" just when one of them saturated, or their furthest shift, with the most that it can read low by, would put that one story over. The ranking has all 21 spans, placed in the order of their figures. | Reading the limit that's typed, for every limit. That no shift reads lower than is allowed for, so that a span that really went over is always on one of the two lists. |
 | The headline agrees with the lists, and never counts an estimate as over without saying so | It begins with the number of spans that read over the limit, or else the number in doubt. If any are over, it says how many of those are estimates, saturated or not, and how many more can't be ruled out. | That it says nothing else, and leaves out a count of none. |
-| The page never declares the building safe, to the eye or to a screen reader | Nothing. | A tour of the page, with Help, Sensors, the debrief and the mildest findings, always finds the caution, and no phrase that isn't in site/src/approved_phrases.txt. Every string in the source, the style sheets and index.html is made of those phrases, or is in approved_strings.txt beside it. That covers the page's own labels for screen readers, and wording that no drill brings up. It doesn't cover pictures, or, outside the tour's visible text, the words of Stet's widgets and those that code builds from names or from other approved strings. |
+| The page never declares the building or any floor safe, to the eye or to a screen reader | Nothing. | A tour of the page, with Help, Sensors, the debrief and the mildest findings, always finds the caution, and no phrase that isn't in site/src/approved_phrases.txt. Every string in the source, the style sheets and index.html is made of those phrases, or is in approved_strings.txt beside it. That covers the page's own labels for screen readers, and wording that no drill brings up. It doesn't cover pictures, or, outside the tour's visible text, the words of Stet's widgets and those that code builds from names or from other approved strings. |
 
 It's also proved that a sensor's peak shaking is its largest sample in the time that's asked for, that its figure is that sample in gal, and that the hardest shaken floors are those with the highest peak. The zoom stays inside the record, and pointing at the traces picks an instant that's in sight. A sway that's timed is within five seconds of the playhead, and is called far from the rhythm just when it's beyond that 90% or 110%, and never when the rhythm couldn't be compared. Rounding those periods, and showing the notice, are only tested. A plan has at most three teams, and a tick changes no other span. The debrief's overlooked spans are just those that really went over and didn't read as over.
 
@@ -56,7 +66,7 @@ This is tested against the simulation's own answer, and not proved. `stet test` 
 - **A lean that equals the limit isn't over it.** The N of 1/N is rounded down, so the figure always agrees with the list.
 - **The rhythm** is fitted to ten seconds of the roof's and the basement's records at a time. It has gaps where the fit is poor, as it often is when the main shaking begins, or a sensor saturated. "Before" and "after" are the medians of the first and last 20 seconds, and a change that rounds to under 3% isn't called one.
 - **The error in leans of about a millimeter stays,** as "How close the readings are" gives it.
-- **The page saves nothing, for now.** A reload forgets the teams, the limit and the sensors, and another quake or number clears the teams without asking.
+- **The page saves nothing, for now.** A reload forgets the rounds, the limit and the sensors, without asking.
 - The tower sways in one direction, never twists and keeps no permanent tilt. The quakes are made up, and only named after real places. This is for rehearsal, and not for assessing a real building.
 
 ## The code
