@@ -26,6 +26,11 @@ The start or the end of the record has no clear sway.
 Each sway is now #% shorter
 A quake doesn't stiffen a tower, so check the sensors.
 a fitted period is finite
+No damage seen, but finishes can hide it
+Light: hairline cracks
+Moderate: walls cracked
+Heavy: doors jammed
+Severe: frame damaged
 
 // Pieces of the tour's phrases
 #F

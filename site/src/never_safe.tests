@@ -8,6 +8,9 @@ import ./views/steps { enter_limit, texts }
 
 const caution = "They can't show that the building is safe."
 
+// These have a reassuring word only to take it back, and are let off only as a whole.
+const disclaimers: List<Text> = [caution, "No damage seen, but finishes can hide it"]
+
 const phrases_text: Str = embed "approved_phrases.txt"
 const strings_text: Str = embed "approved_strings.txt"
 const approved_phrases = uncommented_lines(phrases_text).map(words_of)
@@ -44,7 +47,9 @@ fn uncommented_lines(text: Str) -> List<Str> {
 }
 
 fn is_reassuring(text: Str) -> Bool {
-  words = " {words_of(text.replace(caution, "").lower_ascii()).join(" ")} "
+  var rest: Text = text
+  for disclaimer in disclaimers { rest = rest.replace(disclaimer, "") }
+  words = " {words_of(rest.lower_ascii()).join(" ")} "
   reassurances.any(phrase => words.contains(" {phrase} "))
 }
 
@@ -52,6 +57,8 @@ test is_reassuring {
   `<p title="All clear!">`                     => true
   "The building is safe."                      => true
   "They can't show that the building is safe." => false
+  "No damage seen"                             => true
+  "No damage seen, but finishes can hide it"   => false
   "No clear change in its rhythm"              => false
 }
 
