@@ -1,7 +1,7 @@
 // How the Building Swayed: a drill in deciding which floors to inspect first after an earthquake.
 import widgets/toasts
 import ./state/commands
-import ./views/debrief { Decision }
+import ./views/decision { Decision }
 import ./views/findings { Findings }
 import ./views/masthead { Masthead }
 import ./views/ranking_table { RankingTable }

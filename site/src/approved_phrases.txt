@@ -104,16 +104,26 @@ Executive offices
 Machine room
 
 // The teams and the answer
-Your first three teams
-Tick spans in the table to send them. An estimate is an average over several stories, so it can hide one that did much worse.
+Your teams
+Round # of # reports at # min
+All # rounds have been sent
+Tick one to three spans in the table. A round can't be undone. An estimate is an average over several stories, so it can hide one that did much worse.
 Waiting for orders
+Send teams
+# min
+No damage seen, but finishes can hide it
+Light: hairline cracks
+Moderate: walls cracked
+Heavy: doors jammed
+Severe: frame damaged
+Worse than it read
 Show what really happened
-It really leaned #.
 You reached # of the # that leaned furthest
-Reached
+Reached at # min
 Missed
 Really #, and read as #
 Really over #, though the records didn't show it:
+How far the visited spans really leaned
 Next drill
 
 // Help

@@ -18,6 +18,7 @@ Zoom in
 Zoom out
 Spans, ranked by lean
 Send a team to #
+Reports
 
 // Wording that the tour doesn't bring up
 Enter a drill number from 1 to 9999.
@@ -26,11 +27,6 @@ The start or the end of the record has no clear sway.
 Each sway is now #% shorter
 A quake doesn't stiffen a tower, so check the sensors.
 a fitted period is finite
-No damage seen, but finishes can hide it
-Light: hairline cracks
-Moderate: walls cracked
-Heavy: doors jammed
-Severe: frame damaged
 
 // Pieces of the tour's phrases
 #F
@@ -95,6 +91,7 @@ End
 top
 sketch
 #planning
+orders
 #scrubber
 team
 place

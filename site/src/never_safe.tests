@@ -4,7 +4,7 @@
 // reader says.
 import test_tabs { BrowserTab, css, open_tab }
 import ./strings { strings_in }
-import ./views/steps { enter_limit, texts }
+import ./views/steps { enter, enter_limit, texts }
 
 const caution = "They can't show that the building is safe."
 
@@ -189,9 +189,13 @@ fn Tour.try_limits(edit self) {
 }
 
 // The limits are tried before the answer is shown, and again with it.
-fn Tour.rehearse(edit self) {
+fn Tour.rehearse(edit self, rounds: List<List<Text>> = [["13F–14F"]]) {
   @try_limits()
-  @click("Send a team to 13F–14F")
+  for spans in rounds {
+    for span in spans { @click("Send a team to {span}") }
+    @click("Send teams")
+  }
+
   @click("Show what really happened")
   @try_limits()
 }
@@ -223,7 +227,10 @@ test "every screen shows the caution, and only phrases that have been approved" 
   // And this is the blindest, where the sensors saturate.
   tab.type("They saturate at", "±250 gal")
   tour.click("Done")
-  tour.rehearse()
+
+  // This drill has every kind of report.
+  enter(tab, "Drill no.", "685")
+  tour.rehearse(rounds: [["12F–13F", "13F–14F"], ["14F–15F"], ["B1–1F"], ["19F–20F"]])
   tab.press_in(css("#scrubber"), "end")
   tour.click("Time one sway")
 

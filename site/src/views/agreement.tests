@@ -3,7 +3,7 @@ import random
 import test_tabs { BrowserTab, css, open_tab }
 import ../drill/quake { Quake }
 import ../rules/tower { Floor, Span, occupant }
-import ./model { Choices, Model, Peak, Verdict, floor_label, span_label, time_label }
+import ./model { Choices, Model, Peak, Row, Verdict, floor_label, span_label, time_label }
 import ./steps { enter, enter_limit, number, path_points, texts }
 
 with test_tabs
@@ -19,6 +19,7 @@ type Step =
   | change_sensors(SensorStep)
   | look_at(Span)
   | toggle_team(Span)
+  | send_teams
   | go_on
 
 // A tab, and what should have come of the steps that were taken in it.
@@ -29,6 +30,7 @@ type Session {
   span: Int = 0,
   now: Int = 0,
   teams: List<Int> = [],
+  rounds: List<List<Int>> = [],
   is_revealed: Bool = false,
 }
 
@@ -41,7 +43,7 @@ fn Session.new() -> Session {
 fn Session.start_drill(edit self) {
   @model = Model(@choices)
   (@span, @now) = (@model.rows[0].span, @model.rows[0].at)
-  @teams = []
+  (@teams, @rounds) = ([], [])
   @is_revealed = false
 }
 
@@ -64,6 +66,7 @@ fn Session.follow(edit self, step: Step) {
       (@span, @now) = (span, @model.row(span).at)
     }
     :toggle_team(span) => @toggle_team(span)
+    :send_teams => @send_teams()
     :go_on => @go_on()
   }
 }
@@ -108,9 +111,21 @@ fn Session.change_sensors(edit self, change: SensorStep) {
   @tab.click("Done")
 }
 
+fn Session.can_send(self) -> Bool { not @is_revealed and @rounds.size < 4 }
+
+fn Session.minutes_to(self, span: Int) -> Int? {
+  [30, 60, 90, 120][try @rounds.find_where(round => round.has(span))]
+}
+
+// In the log's order.
+fn Session.visited(self) -> List<Row> {
+  @rounds.flat_map(round => round.sorted()).map(span => @model.row(span))
+}
+
 fn Session.toggle_team(edit self, span: Int) {
   (box, is_there) = ("Send a team to {span_label(span)}", @teams.has(span))
-  is_refused = @is_revealed or (@teams.size == 3 and not is_there)
+  is_refused =
+    not @can_send() or @minutes_to(span) is not none or (@teams.size == 3 and not is_there)
   expect @tab.is_disabled(box) == is_refused and @tab.is_checked(box) == is_there
   if is_refused { return }
 
@@ -118,16 +133,26 @@ fn Session.toggle_team(edit self, span: Int) {
   if is_there { @teams.retain(other => other != span) } else { @teams.push(span) }
 }
 
+fn Session.send_teams(edit self) {
+  if @teams.is_empty() {
+    expect not @can_send() or @tab.is_disabled("Send teams")
+  } else {
+    @tab.click("Send teams")
+    @rounds.push(replace(edit @teams, []))
+  }
+}
+
 fn Session.go_on(edit self) {
   if @is_revealed {
     @tab.click("Next drill")
     @choices.number = if @choices.number == 9999 { 1 } else { @choices.number + 1 }
     @start_drill()
-  } else if @teams.is_empty() {
+  } else if @rounds.is_empty() {
     expect @tab.is_disabled("Show what really happened")
   } else {
     @tab.click("Show what really happened")
     @is_revealed = true
+    @teams = []
   }
 }
 
@@ -156,26 +181,32 @@ fn Session.check_table(self) {
   })
 }
 
+fn Session.check_rounds(self) {
+  expect texts(@tab, ".teams li:not(.waiting)").sorted()
+    == @teams.map(span => "{span_label(span)} {occupant(span)}").sorted()
+  expect @tab.count(css(".ranking input:checked")) == @teams.size
+  expect texts(@tab, ".log li") == @visited().map(row => {
+    minutes = @minutes_to(row.span) else panic("it was visited")
+    worse = if row.is_worse_than_it_read() { " Worse than it read" } else { "" }
+    "{row.title()} {minutes} min {row.report()}{worse}"
+  })
+}
+
 fn Session.check_debrief(self) {
-  var teams = @teams.map(span => "{span_label(span)} {occupant(span)}")
   if not @is_revealed {
-    expect texts(@tab, ".teams li:not(.waiting)").sorted() == teams.sorted()
-    expect @tab.count(css(".decision h3, .worst, .overlooked")) == 0
+    expect @tab.count(css(".decision h3:not(#orders), .worst, .overlooked, .leans")) == 0
     return
   }
 
-  for i, span in @teams {
-    teams[i] += " It really leaned {@model.row(span).true_figure()}."
-  }
-
-  expect texts(@tab, ".teams li:not(.waiting)").sorted() == teams.sorted()
+  expect texts(@tab, ".visited li") == @visited().map(row => "{row.title()} {row.true_figure()}")
 
   worst = @model.rows.sorted_by(row => -row.true_lean)[..3]
-  reached = worst.count(row => @teams.has(row.span))
-  expect texts(@tab, ".decision h3") == ["You reached {reached} of the 3 that leaned furthest"]
+  reached = worst.count(row => @minutes_to(row.span) is not none)
+  expect texts(@tab, ".decision h3")[0] == "You reached {reached} of the 3 that leaned furthest"
   expect texts(@tab, ".worst b") == worst.map(row => row.name())
-  expect texts(@tab, ".worst .badge").join(" ")
-    == worst.map(row => if @teams.has(row.span) { "Reached" } else { "Missed" }).join(" ")
+  expect texts(@tab, ".worst .badge") == worst.map(
+    row => @minutes_to(row.span).map(minutes => "Reached at {minutes} min") else "Missed"
+  )
   expect texts(@tab, ".worst small")
     == worst.map(row => "Really {row.true_figure()}, and read as {row.figure()}")
 
@@ -253,6 +284,7 @@ fn Session.check(self) {
   @check_stories()
   @check_lean_trace()
   @check_shaking()
+  @check_rounds()
   @check_debrief()
 }
 
@@ -273,13 +305,18 @@ fn drawn_changes(edit rng: random.Rng) -> List<Step> {
 }
 
 // A step takes a third of a second, which is too slow for the 200 runs of a test with parameters.
-test "the page agrees with the records at each step, before the answer is shown and after" {
+test "the page agrees with the records at each step, before the rounds, after them, and with the answer" {
   set_time_limit(120s)
   seed = each(0..12)
   var rng = random.new(seed)
   var steps: List<Step> = [:choose_quake(Quake.all[seed % 3]), :choose_number(1 + rng.below(9999))]
   steps += drawn_changes(edit rng)
-  for _ in 0..1 + seed % 4 { steps.push(:toggle_team(rng.below(21))) }
+  for round in 0..=seed % 5 {
+    for _ in 0..1 + (seed + round) % 4 { steps.push(:toggle_team(rng.below(21))) }
+    steps.push(:send_teams)
+  }
+
+  steps += drawn_changes(edit rng)
   steps.push(:go_on)
   steps += drawn_changes(edit rng)
   steps.push(:go_on)

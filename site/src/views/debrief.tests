@@ -1,26 +1,16 @@
 import test_tabs { css, open_tab }
-import ./steps { enter, enter_limit, texts }
+import ./steps { enter, enter_limit, open_after_rounds, send_teams, texts }
 
 with test_tabs
 
-test "there are three teams, and one has to be called back to free it" {
-  tab = open_tab("/")
-  expect tab.is_disabled("Show what really happened")
-  for span in ["B1–1F", "5F–6F", "12F–13F"] { tab.click("Send a team to {span}") }
-  expect tab.is_disabled("Send a team to 1F–2F")
-  tab.click("Send a team to 12F–13F")
-  tab.click("Send a team to 1F–2F")
-  expect texts(tab, ".teams b") == ["B1–1F", "5F–6F", "1F–2F"]
-}
-
 test "the answer shows the weak span that an estimate hid, and locks the plan" {
   tab = open_tab("/")
-  tab.click("Send a team to 13F–14F")
-  expect tab.count(css(".worst, .teams small")) == 0
+  send_teams(tab, ["13F–14F"])
+  expect tab.count(css(".worst, .visited")) == 0
   tab.double_click("Show what really happened")
-  expect texts(tab, ".decision h3") == ["You reached 1 of the 3 that leaned furthest"]
+  expect texts(tab, ".decision h3")[0] == "You reached 1 of the 3 that leaned furthest"
   expect texts(tab, ".worst b")[..2] == ["5F–6F", "13F–14F"]
-  expect texts(tab, ".worst .badge") == ["Missed", "Reached", "Missed"]
+  expect texts(tab, ".worst .badge") == ["Missed", "Reached at 30 min", "Missed"]
   expect texts(tab, ".worst small")[0] == "Really 1/139, and read as 1/187 est."
   expect tab.is_disabled("Send a team to 5F–6F")
   enter_limit(tab, "146")
@@ -30,11 +20,11 @@ test "the answer shows the weak span that an estimate hid, and locks the plan" {
 
 test "the next drill begins with no plan and no answer" {
   tab = open_tab("/")
-  tab.click("Send a team to 13F–14F")
+  send_teams(tab, ["13F–14F"])
   tab.click("Show what really happened")
   tab.click("Next drill")
   expect tab.value("Drill no.") == "5" and not tab.is_checked("Send a team to 13F–14F")
-  expect tab.count(css(".waiting")) == 3 and tab.count(css(".worst")) == 0
+  expect tab.count(css(".waiting")) == 3 and tab.count(css(".worst, .log li")) == 0
 }
 
 test "a measured span can really be over the limit and read under it, and the answer says so" {
@@ -46,10 +36,21 @@ test "a measured span can really be over the limit and read under it, and the an
   tab.click("Done")
   expect texts(tab, ".peak[data-span='3']") == ["1/202"]
   expect not texts(tab, ".findings .standing-over .span b").has("3F–4F")
-  tab.click("Send a team to 3F–4F")
+  send_teams(tab, ["3F–4F"])
   tab.click("Show what really happened")
-  expect texts(tab, ".teams small") == ["It really leaned 1/191."]
+  expect texts(tab, ".visited li") == ["3F–4F Client rooms 1/191"]
   expect texts(tab, ".overlooked")[0].contains(" 3F–4F")
   tab.click("Help")
   expect tab.has_text(css("dialog"), "one that's just under the limit may really be over it")
+}
+
+test "the debrief counts every round" {
+  tab = open_after_rounds(4)
+  tab.click("Show what really happened")
+  expect texts(tab, ".decision h3")[0] == "You reached 3 of the 3 that leaned furthest"
+  expect texts(tab, ".worst b") == ["5F–6F", "13F–14F", "14F–15F"]
+  expect texts(tab, ".worst .badge")
+    == ["Reached at 30 min", "Reached at 30 min", "Reached at 120 min"]
+  expect texts(tab, ".visited b") == texts(tab, ".log b")
+  expect texts(tab, ".visited .ending")[5..8] == ["1/200", "1/207", "1/150"]
 }

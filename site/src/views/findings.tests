@@ -1,5 +1,5 @@
 import test_tabs { css, open_tab }
-import ./steps { enter, enter_limit, texts }
+import ./steps { enter, enter_limit, send_teams, texts }
 
 with test_tabs
 
@@ -120,8 +120,8 @@ test "a weak story that an estimate averages away is still listed" {
   tab = open_tab("/")
   tab.click("Nankai Trough")
   enter(tab, "Drill no.", "2")
-  tab.click("Send a team to 3F–4F")
+  send_teams(tab, ["3F–4F"])
   tab.click("Show what really happened")
-  expect texts(tab, ".teams small") == ["It really leaned 1/160."]
+  expect texts(tab, ".visited li") == ["3F–4F Client rooms 1/160"]
   expect texts(tab, ".findings .standing-not_ruled_out .span").has("3F–4F 1/209 est.")
 }

@@ -4,7 +4,7 @@ import ../drill/quake { Quake, ground_shaking }
 import ../drill/sensors
 import ../drill/structure { respond }
 import ../rules/recording { Recording }
-import ../rules/tower { Floor }
+import ../rules/tower { Floor, occupant }
 
 // All that a planner has chosen. It begins as the page does.
 pub data Choices {
@@ -148,3 +148,23 @@ pub fn Peak.new(recording: Recording, from: Int, to: Int) -> Peak {
 
   Peak { floor: recording.floor, milligal, figure: "{bound}{(milligal + 500) / 1000} gal" }
 }
+
+const reports = [
+  "No damage seen, but finishes can hide it",
+  "Light: hairline cracks",
+  "Moderate: walls cracked",
+  "Heavy: doors jammed",
+  "Severe: frame damaged",
+]
+
+// How many rows of the ticket's table a lean of 1/N is over.
+fn gravity(one_in: F64) -> Int { [100.0, 150.0, 200.0, 300.0].count(row => one_in < row) }
+
+pub fn Row.report(self) -> Str { reports[gravity(1.0 / @true_lean)] }
+
+pub fn Row.is_worse_than_it_read(self) -> Bool {
+  gravity(1.0 / @true_lean) > gravity(F64(@one_in()))
+}
+
+// How a list of spans begins this one's line.
+pub fn Row.title(self) -> Text { "{@name()} {occupant(@span)}" }

@@ -82,8 +82,8 @@ view TeamBox(span: Span) {
   <input
     type="checkbox"
     aria-label="Send a team to {span_name(span)}"
-    checked={teams.sent.spans.has(span)}
-    disabled={not teams.can_toggle(span)}
+    checked={teams.plan.ticked.has(span)}
+    disabled={not teams.plan.can_toggle(span)}
     on.change={teams.toggle(span)}
   />
 }

@@ -1,5 +1,5 @@
 // Steps that the page's tests share.
-import test_tabs { BrowserTab, css }
+import test_tabs { BrowserTab, css, open_tab }
 
 pub fn enter(tab: BrowserTab, field: Str, text: Str) {
   tab.type(field, text)
@@ -34,4 +34,30 @@ pub fn point_across(tab: BrowserTab, fraction: F64) {
 // The time of the playhead or a cursor.
 pub fn seconds_at(tab: BrowserTab, label: Str) -> F64 {
   number(tab, "[aria-label='{label}']", "aria-valuenow") / 50.0
+}
+
+pub fn send_teams(tab: BrowserTab, spans: [Text]) {
+  for span in spans { tab.click("Send a team to {span}") }
+  tab.click("Send teams")
+}
+
+pub fn fit_best_sensors(tab: BrowserTab) {
+  tab.click("Sensors")
+  tab.click("Every floor")
+  tab.type("They saturate at", "±2000 gal")
+  tab.click("Done")
+}
+
+// The opening drill, after the first `count` of these rounds.
+pub fn open_after_rounds(count: Int) -> BrowserTab {
+  rounds: List<List<Text>> = [
+    ["12F–13F", "13F–14F", "5F–6F"],
+    ["18F–19F", "10F–11F"],
+    ["4F–5F", "6F–7F", "11F–12F"],
+    ["B1–1F", "14F–15F", "20F–Roof"],
+  ]
+
+  tab = open_tab("/")
+  for spans in rounds[..count] { send_teams(tab, spans) }
+  tab
 }
