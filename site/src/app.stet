@@ -1,6 +1,7 @@
 // How the Building Swayed: a drill in deciding which floors to inspect first after an earthquake.
 import widgets/toasts
 import ./state/commands
+import ./state/layout
 import ./views/decision { Decision }
 import ./views/findings { Findings }
 import ./views/masthead { Masthead }
@@ -13,7 +14,12 @@ view Page() {
   <div on.keydown={commands.press(event)}>
     <Masthead/>
     <main>
-      <div class="summary"><Findings/><RhythmCard/></div>
+      <div
+        class="summary"
+        style.height={if layout.summary_height is some(height) { "{height}px" } else { "auto" }}
+      >
+        <Findings/><RhythmCard/>
+      </div>
       <div class="workbench"><Sketch/><Traces/></div>
       <div class="planning" id="planning"><RankingTable/><Decision/></div>
     </main>

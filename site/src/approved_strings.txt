@@ -91,6 +91,8 @@ End
 top
 sketch
 #planning
+.summary
+main:active
 orders
 #scrubber
 team
@@ -109,6 +111,8 @@ range
 M#
 M#,-1000 v2000
 M#,# v1
+#px
+auto
 stet/look
 Iowan Old Style
 Palatino Linotype

@@ -1,6 +1,7 @@
 import icons { Icon }
 import ../drill/quake { Quake }
 import ../state/drill
+import ../state/layout
 import ./help { Help }
 import ./sensor_dialog { SensorDialog }
 
@@ -28,7 +29,10 @@ pub view Masthead() {
           min="1"
           max="9999"
           value={drill.number}
-          on.change={drill.set_number(value)}
+          on.change={
+            layout.hold_during_press()
+            drill.set_number(value)
+          }
         />
       </label>
       <button on.click={@shows_sensors = true}><Icon name={icons.activity}/>"Sensors"</button>
