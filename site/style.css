@@ -39,6 +39,12 @@ input:invalid { outline: 2px solid var(--over) }
 .standing-not_ruled_out { --tone: var(--saturated) }
 .standing-not_seen_over { --tone: light-dark(#566988, #93a6c6) }
 
+/* A report's mark darkens with the damage. None is green, which would read as a verdict. */
+.damage-none_seen, .damage-light { --mark: var(--sheet); --mark-ink: var(--foreground) }
+.damage-moderate { --mark: #f6dfa8; --mark-ink: #2b2110 }
+.damage-heavy { --mark: #f2a97e; --mark-ink: #2b1508 }
+.damage-severe { --mark: #5c1208; --mark-ink: #fff }
+
 @media (max-width: 980px) {
   .summary, .workbench, .planning { grid-template-columns: minmax(0, 1fr) }
 }

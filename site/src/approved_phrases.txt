@@ -58,6 +58,12 @@ Saturated
 Measured
 Estimate
 Lower bound
+None seen
+Light
+Moderate
+Heavy
+Severe
+A word on a story is its team's report. Finishes can hide damage where none is seen.
 Play
 Pause
 From the first tremor
@@ -137,6 +143,11 @@ On an estimate, ≥ bounds only the average between its sensors, and not the spa
 A figure with ≥ has the same error as any other reading, so it can also be too high.
 The span didn't read as over the limit, but may be.
 A sensor saturated, or the lean is too close to call, or it's an estimate that would be over if one story took the whole shift.
+Reports:
+A team sees damage, and never a figure. Its report goes by how far the span really leaned, whatever your limit and sensors.
+It's Severe over #, Heavy over #, Moderate over # and Light over #. Otherwise the team sees nothing, but finishes can hide damage.
+A report changes no figure, rank or standing.
+The report is graver than the span's present figure would give, even if that figure is an estimate or a lower bound.
 Rhythm:
 The time that the tower itself takes for one sway. Each dot is fitted to ten seconds, and is left out where the fit is poor or a sensor saturated.
 Gal:

@@ -18,7 +18,6 @@ Zoom in
 Zoom out
 Spans, ranked by lean
 Send a team to #
-Reports
 
 // Wording that the tour doesn't bring up
 Enter a drill number from 1 to 9999.

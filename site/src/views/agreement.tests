@@ -177,7 +177,8 @@ fn Session.check_table(self) {
   expect texts(@tab, ".ranking tbody tr") == @model.rows.map(row => {
     place = 1 + (@model.rows.find_where(other => other.one_in() == row.one_in()) else panic("lost"))
     sensors = "{floor_label(row.lower)} and {floor_label(row.upper)}"
-    "{place} {row.name()} {occupant(row.span)} {row.figure()} {time_label(row.at)} {row.basis()} {sensors} {@model.verdict(row).label}"
+    report = if @minutes_to(row.span) is none { "" } else { " {row.report()}" }
+    "{place} {row.name()} {occupant(row.span)} {row.figure()} {time_label(row.at)} {row.basis()} {sensors} {@model.verdict(row).label}{report}"
   })
 }
 
@@ -185,6 +186,13 @@ fn Session.check_rounds(self) {
   expect texts(@tab, ".teams li:not(.waiting)").sorted()
     == @teams.map(span => "{span_label(span)} {occupant(span)}").sorted()
   expect @tab.count(css(".ranking input:checked")) == @teams.size
+  expect @tab.count(css(".mark")) == @visited().size
+  for row in @visited() {
+    (word, rest) = row.report().cut(':')
+    expect texts(@tab, ".mark[data-span='{row.span}']")
+      == [if rest is none { "None seen" } else { word }]
+  }
+
   expect texts(@tab, ".log li") == @visited().map(row => {
     minutes = @minutes_to(row.span) else panic("it was visited")
     worse = if row.is_worse_than_it_read() { " Worse than it read" } else { "" }

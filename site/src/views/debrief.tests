@@ -54,3 +54,11 @@ test "the debrief counts every round" {
   expect texts(tab, ".visited b") == texts(tab, ".log b")
   expect texts(tab, ".visited .ending")[5..8] == ["1/200", "1/207", "1/150"]
 }
+
+test "the next drill can be reached under a long log, in a low window" {
+  tab = open_after_rounds(2)
+  tab.resize(1280, 500)
+  tab.click("Show what really happened")
+  tab.click("Next drill")
+  expect tab.value("Drill no.") == "5"
+}

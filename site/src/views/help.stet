@@ -28,6 +28,16 @@ pub view Help(on.close) {
         "The span didn't read as over the limit, but may be. A sensor saturated, or the lean is too "
         "close to call, or it's an estimate that would be over if one story took the whole shift."
       </Term>
+      <Term name="Reports">
+        "A team sees damage, and never a figure. Its report goes by how far the span really leaned, "
+        "whatever your limit and sensors. It's Severe over 1/100, Heavy over 1/150, Moderate over "
+        "1/200 and Light over 1/300. Otherwise the team sees nothing, but finishes can hide damage. "
+        "A report changes no figure, rank or standing."
+      </Term>
+      <Term name="Worse than it read">
+        "The report is graver than the span's present figure would give, even if that figure is an "
+        "estimate or a lower bound."
+      </Term>
       <Term name="Rhythm">
         "The time that the tower itself takes for one sway. Each dot is fitted to ten seconds, "
         "and is left out where the fit is poor or a sensor saturated."

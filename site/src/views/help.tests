@@ -13,3 +13,15 @@ test "Help says that an estimate or a lower bound can be too high" {
     expect tab.has_text(css("dialog"), warning)
   }
 }
+
+test "Help explains the reports" {
+  tab = open_tab("/")
+  tab.click("Help")
+  for sentence in [
+    "It's Severe over 1/100, Heavy over 1/150, Moderate over 1/200 and Light over 1/300.",
+    "finishes can hide damage",
+    "Worse than it read: The report is graver than the span's present figure would give",
+  ] {
+    expect tab.has_text(css("dialog"), sentence)
+  }
+}

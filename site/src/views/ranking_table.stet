@@ -1,4 +1,5 @@
 import fields
+import icons { Icon }
 import extra/data_table { column }
 import ../rules/lean { Reading }
 import ../rules/ranking { Standing, place_of, standing }
@@ -68,14 +69,22 @@ pub view RankingTable() {
           "team" => <TeamBox span={line.span}/>
           "span" => <button class="link" on.click={show(line.span)}>{span_name(line.span)}</button>
           "lean" => <b>{line.lean}</b>
-          "standing" => <span class="standing standing-{line.standing.name}">
-            {line.standing.label}
-          </span>
+          "standing" => <StandingAndReport line={line}/>
           else => "{@table.cell_text(line, field)}"
         }
       }
     </data_table.Table>
   </section>
+}
+
+// The report goes here since a phone has no room for another column.
+view StandingAndReport(line: Line) {
+  <span class="standing standing-{line.standing.name}">{line.standing.label}</span>
+  if teams.plan.visit_to(line.span) is some(visit) {
+    <p class="report damage-{visit.damage.name}">
+      <Icon name={icons.hard_hat}/>{visit.damage.report}
+    </p>
+  }
 }
 
 view TeamBox(span: Span) {

@@ -1,5 +1,5 @@
 import test_tabs { css, open_tab }
-import ./steps { enter, texts }
+import ./steps { enter, open_after_rounds, texts }
 
 with test_tabs
 
@@ -39,4 +39,12 @@ test "sorting by span goes up the tower, and keeps each one's rank" {
   tab = open_tab("/")
   tab.click("Span")
   expect texts(tab, ".ranking td:nth-child(2)")[..3] == ["21", "18", "9"]
+}
+
+test "a visited span's row gives its whole report, beside a standing that hasn't changed" {
+  tab = open_after_rounds(4)
+  cells = texts(tab, ".ranking td:last-child")
+  expect cells[0] == "Over the limit Heavy: doors jammed" and cells[4] == "Over the limit"
+  expect cells[20] == "Not seen over No damage seen, but finishes can hide it"
+  expect texts(tab, ".ranking .standing") == texts(open_tab("/"), ".ranking .standing")
 }

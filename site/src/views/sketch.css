@@ -8,12 +8,16 @@ svg { display: block; width: 100%; max-width: 480px; margin: auto }
 .over .windows { stroke: #fff3dc; opacity: .85 }
 .unknown .wall { fill: var(--sheet); stroke: var(--saturated); stroke-dasharray: 3 2 }
 .unknown .windows { stroke: var(--saturated); opacity: .2 }
+.mark { pointer-events: none }
+.mark rect { fill: var(--mark); stroke: var(--foreground) }
+.mark text { fill: var(--mark-ink); font-size: 10.5px; font-weight: 700; text-anchor: middle }
 .floor { fill: var(--muted-foreground); font-size: 10.5px; text-anchor: end }
 .floor.sensed { fill: var(--foreground); font-weight: 700 }
 .sensor { fill: var(--ink); stroke: var(--sheet); stroke-width: 1.5 }
 .sensor.saturated { fill: var(--saturated) }
 .legend { display: flex; flex-wrap: wrap; justify-content: center; gap: 2px 10px; margin: 6px 0 0; padding: 0; font-size: 11px; list-style: none }
 .legend li { display: flex; align-items: center; gap: 4px; margin: 0 }
+.marks { text-align: center }
 .dot { width: 8px; height: 8px; border-radius: 50%; background: var(--ink) }
 .dot.saturated { background: var(--saturated) }
 .bar { width: 12px; height: 8px; border: 1px solid var(--faint-ink); background: var(--faint-ink) }

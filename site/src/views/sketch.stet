@@ -1,4 +1,5 @@
 // The tower as it stood at the chosen instant, with each span's peak lean beside it.
+import ../drill/plan { Visit }
 import ../rules/lean { Lean, lean_at }
 import ../rules/pose
 import ../rules/sampling { last_instant }
@@ -6,6 +7,7 @@ import ../rules/tower { Floor, Span, basement, elevation_mm, floor_name, roof }
 import ../rules/wording { time_text }
 import ../state/drill
 import ../state/replay
+import ../state/teams
 import ./profile { Profile }
 
 const pixels_per_cm = 0.06
@@ -41,6 +43,7 @@ pub view Sketch() {
       />
       <Profile/>
       for span in basement..roof { <Story span={span}/> }
+      for visit in teams.plan.visits { <Mark visit={visit}/> }
       <path
         class="penthouse"
         d="M{@floor_xs[roof] - 22.0} {floor_y(roof)} v-9 h20 v-18 v18 h12 v9"
@@ -108,6 +111,20 @@ view Story(span: Span) {
   </g>
 }
 
+view Mark(visit: Visit) {
+  live x = (@floor_xs[visit.span] + @floor_xs[visit.span + 1]) / 2.0
+  live y = (floor_y(visit.span) + floor_y(visit.span + 1)) / 2.0
+
+  <g
+    class="mark damage-{visit.damage.name}"
+    data-span={visit.span}
+    transform="translate({@x} {@y})"
+  >
+    <rect x="-31" y="-7.5" width="62" height="15" rx="3"/>
+    <text y="3.7">{visit.damage.mark}</text>
+  </g>
+}
+
 view Legend() {
   <ul class="legend note">
     <li><i class="dot"></i>"Sensor"</li>
@@ -115,5 +132,10 @@ view Legend() {
     <li><i class="bar"></i>"Measured"</li>
     <li><i class="bar hollow"></i>"Estimate (est.)"</li>
     <li><b>"≥"</b>"Lower bound"</li>
+    if not teams.plan.visits.is_empty() {
+      <li class="marks">
+        "A word on a story is its team's report. Finishes can hide damage where none is seen."
+      </li>
+    }
   </ul>
 }

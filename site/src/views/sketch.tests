@@ -1,5 +1,5 @@
 import test_tabs { css, open_tab }
-import ./steps { enter_limit, number, texts }
+import ./steps { enter_limit, number, open_after_rounds, texts }
 
 with test_tabs
 
@@ -45,4 +45,19 @@ test "a story is sheared so that its top meets the floor above" {
 
   // The second number is the shear and the fourth is the left edge. A story is 24 pixels tall.
   expect lower[3] != upper[3] and (lower[3] + 24.0 * lower[1]).is_near(upper[3], 0.001)
+}
+
+test "a visited story is marked in words, and the mildest mark comes with a warning" {
+  expect texts(open_tab("/"), ".mark, .marks") == []
+  tab = open_after_rounds(4)
+  for (span, mark) in [(0, "None seen"), (4, "Light"), (10, "Moderate"), (14, "Heavy")] {
+    expect texts(tab, ".mark[data-span='{span}']") == [mark]
+    story = tab.bounding_box(css(".story[data-span='{span}'] .wall"))
+    box = tab.bounding_box(css(".mark[data-span='{span}']"))
+    expect story.y < box.y and box.y + box.height < story.y + story.height
+    expect story.x < box.x and box.x + box.width < story.x + story.width
+  }
+
+  expect tab.count(css(".mark")) == 11
+  expect tab.has_text(css(".marks"), "Finishes can hide damage where none is seen.")
 }
