@@ -71,7 +71,7 @@ No span was seen to lean
 # may have leaned
 # read over 1/#
 
-// Keys
+// Keys and events
 p
 a
 b
@@ -85,6 +85,9 @@ ArrowUp
 Home
 End
 \u{ff0f}
+pointerup
+mouseup
+pointercancel
 
 // The ids of elements and columns, and the kinds of field
 top
@@ -92,6 +95,7 @@ sketch
 #planning
 .summary
 main:active
+.findings:active, .planning:active
 orders
 #scrubber
 team

@@ -1,9 +1,17 @@
 import icons { Icon }
 import ../drill/quake { Quake }
-import ../state/drill
+import ../state/drill { DrillNumber }
 import ../state/layout
 import ./help { Help }
 import ./sensor_dialog { SensorDialog }
+
+action enter_number(number: DrillNumber) {
+  restart if running
+
+  if layout.is_list_pressed() { await layout.wait_for_click() }
+  layout.hold_during_press()
+  drill.set_number(number)
+}
 
 pub view Masthead() {
   var shows_sensors = false
@@ -29,10 +37,7 @@ pub view Masthead() {
           min="1"
           max="9999"
           value={drill.number}
-          on.change={
-            layout.hold_during_press()
-            drill.set_number(value)
-          }
+          on.change={enter_number(value)}
         />
       </label>
       <button on.click={@shows_sensors = true}><Icon name={icons.activity}/>"Sensors"</button>
