@@ -25,6 +25,7 @@ main { display: grid; grid-template-columns: minmax(0, 1fr); gap: 12px; max-widt
 
 .summary { display: grid; grid-template-columns: minmax(0, 1fr) 390px; gap: 12px }
 .planning { display: grid; grid-template-columns: minmax(0, 1fr) 330px; gap: 12px }
+.rounds { display: grid; grid-template-columns: minmax(0, 1fr); align-content: start; gap: 12px }
 .workbench { display: grid; grid-template-columns: clamp(380px, 31%, 460px) minmax(0, 1fr); gap: 12px }
 
 .panel { min-width: 0; padding: 12px 16px; border: 1px solid var(--rule); border-radius: 10px; background: var(--sheet) }

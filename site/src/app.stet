@@ -8,6 +8,7 @@ import ./views/masthead { Masthead }
 import ./views/ranking_table { RankingTable }
 import ./views/rhythm_card { RhythmCard }
 import ./views/sketch { Sketch }
+import ./views/still_to_visit { StillToVisit }
 import ./views/traces { Traces }
 
 view Page() {
@@ -21,7 +22,10 @@ view Page() {
         <Findings/><RhythmCard/>
       </div>
       <div class="workbench"><Sketch/><Traces/></div>
-      <div class="planning" id="planning"><RankingTable/><Decision/></div>
+      <div class="planning" id="planning">
+        <RankingTable/>
+        <div class="rounds"><Decision/><StillToVisit/></div>
+      </div>
     </main>
     <toasts.ToastList/>
   </div>

@@ -123,6 +123,9 @@ Moderate: walls cracked
 Heavy: doors jammed
 Severe: frame damaged
 Worse than it read
+Critical
+Still to visit (#)
+No listed span is waiting for a team. That doesn't show that the building is safe.
 Show what really happened
 You reached # of the # that leaned furthest
 Reached at # min
@@ -148,6 +151,7 @@ A team sees damage, and never a figure. Its report goes by how far the span real
 It's Severe over #, Heavy over #, Moderate over # and Light over #. Otherwise the team sees nothing, but finishes can hide damage.
 A report changes no figure, rank or standing.
 The report is graver than the span's present figure would give, even if that figure is an estimate or a lower bound.
+The Data center, Settlements and Dealing room spans, which come first among those still to visit.
 Rhythm:
 The time that the tower itself takes for one sway. Each dot is fitted to ten seconds, and is left out where the fit is poor or a sensor saturated.
 Gal:

@@ -9,7 +9,11 @@ import ./views/steps { enter, enter_limit, texts }
 const caution = "They can't show that the building is safe."
 
 // These have a reassuring word only to take it back, and are let off only as a whole.
-const disclaimers: List<Text> = [caution, "No damage seen, but finishes can hide it"]
+const disclaimers: List<Text> = [
+  caution,
+  "No damage seen, but finishes can hide it",
+  "That doesn't show that the building is safe.",
+]
 
 const phrases_text: Str = embed "approved_phrases.txt"
 const strings_text: Str = embed "approved_strings.txt"

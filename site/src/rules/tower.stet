@@ -48,6 +48,13 @@ pub table occupant(span: Span) -> Str {
   else    => "Machine room"
 }
 
+// The bank can't work without these.
+pub fn is_critical(span: Span) -> Bool {
+  claim result == (occupant(span) is "Data center" | "Settlements" | "Dealing room")
+
+  span is 4..=7 | 11..=12
+}
+
 // A team can't be sent to the wrong span because two have the same name.
 expect Set.of(List.filled_by(roof, span => span_name(span))).size == roof
 expect elevation_mm(roof) == 87_000

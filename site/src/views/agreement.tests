@@ -178,7 +178,7 @@ fn Session.check_table(self) {
     place = 1 + (@model.rows.find_where(other => other.one_in() == row.one_in()) else panic("lost"))
     sensors = "{floor_label(row.lower)} and {floor_label(row.upper)}"
     report = if @minutes_to(row.span) is none { "" } else { " {row.report()}" }
-    "{place} {row.name()} {occupant(row.span)} {row.figure()} {time_label(row.at)} {row.basis()} {sensors} {@model.verdict(row).label}{report}"
+    "{place} {row.name()}{row.tag()} {occupant(row.span)} {row.figure()} {time_label(row.at)} {row.basis()} {sensors} {@model.verdict(row).label}{report}"
   })
 }
 
@@ -198,6 +198,21 @@ fn Session.check_rounds(self) {
     worse = if row.is_worse_than_it_read() { " Worse than it read" } else { "" }
     "{row.title()} {minutes} min {row.report()}{worse}"
   })
+}
+
+fn Session.check_still_to_visit(self) {
+  waiting = @model.rows
+    .filter(row => @model.verdict(row) != :not_seen_over and @minutes_to(row.span) is none)
+    .sorted_by(row => (not row.is_critical(), row.one_in(), row.span))
+  expect texts(@tab, ".still-to-visit h2") == ["Still to visit ({waiting.size})"]
+  expect texts(@tab, ".still-to-visit li") == waiting.map(row => "{row.title()} {row.figure()}")
+  expect @tab.count(css(".still-to-visit p")) == Int(waiting.is_empty())
+
+  // Going by the page alone, each listed span has a report or a place there, and not both.
+  accounted_for = texts(@tab, ".log b, .still-to-visit b")
+  for name in texts(@tab, ".findings .span b") {
+    expect accounted_for.count(other => other == name) == 1
+  }
 }
 
 fn Session.check_debrief(self) {
@@ -293,6 +308,7 @@ fn Session.check(self) {
   @check_lean_trace()
   @check_shaking()
   @check_rounds()
+  @check_still_to_visit()
   @check_debrief()
 }
 

@@ -1,4 +1,4 @@
-.decision { display: grid; align-self: start }
+.decision { display: grid }
 h3 { margin: 10px 0 2px; outline: none; font-size: 15px }
 button { margin-top: 8px }
 ol, ul { display: grid; gap: 6px; margin: 8px 0 0; padding: 0; list-style: none }

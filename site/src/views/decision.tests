@@ -20,8 +20,8 @@ test "the first round reports at 30 min, with the lower span first, and only onc
   expect texts(tab, ".log li") == [] and tab.is_disabled("Show what really happened")
   tab.click("Send teams")
   expect texts(tab, ".log li") == [
-    "5F–6F Data center 30 min Heavy: doors jammed Worse than it read",
-    "12F–13F Dealing room 30 min Heavy: doors jammed",
+    "5F–6F Data center Critical 30 min Heavy: doors jammed Worse than it read",
+    "12F–13F Dealing room Critical 30 min Heavy: doors jammed",
     "13F–14F Lending 30 min Heavy: doors jammed",
   ]
   expect tab.count(css(".ranking input:checked")) == 0 and tab.is_disabled("Send teams")
@@ -44,9 +44,9 @@ test "a mild report leaves a span over the limit, and it can't be visited again"
 test "nothing can be ticked after the fourth round" {
   tab = open_after_rounds(4)
   expect texts(tab, ".log li")[5..] == [
-    "4F–5F Data center 90 min Light: hairline cracks",
-    "6F–7F Settlements 90 min Light: hairline cracks",
-    "11F–12F Dealing room 90 min Moderate: walls cracked",
+    "4F–5F Data center Critical 90 min Light: hairline cracks",
+    "6F–7F Settlements Critical 90 min Light: hairline cracks",
+    "11F–12F Dealing room Critical 90 min Moderate: walls cracked",
     "B1–1F Vault 120 min No damage seen, but finishes can hide it",
     "14F–15F Lending 120 min Heavy: doors jammed",
     "20F–Roof Machine room 120 min No damage seen, but finishes can hide it",

@@ -38,6 +38,9 @@ pub view Help(on.close) {
         "The report is graver than the span's present figure would give, even if that figure is an "
         "estimate or a lower bound."
       </Term>
+      <Term name="Critical">
+        "The Data center, Settlements and Dealing room spans, which come first among those still to visit."
+      </Term>
       <Term name="Rhythm">
         "The time that the tower itself takes for one sway. Each dot is fitted to ten seconds, "
         "and is left out where the fit is poor or a sensor saturated."

@@ -166,5 +166,9 @@ pub fn Row.is_worse_than_it_read(self) -> Bool {
   gravity(1.0 / @true_lean) > gravity(F64(@one_in()))
 }
 
+pub fn Row.is_critical(self) -> Bool { [4, 5, 6, 7, 11, 12].has(@span) }
+
+pub fn Row.tag(self) -> Str { if @is_critical() { " Critical" } else { "" } }
+
 // How a list of spans begins this one's line.
-pub fn Row.title(self) -> Text { "{@name()} {occupant(@span)}" }
+pub fn Row.title(self) -> Text { "{@name()} {occupant(@span)}{@tag()}" }

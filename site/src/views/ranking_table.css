@@ -1,4 +1,5 @@
 .standing { color: var(--tone); font-weight: 600; white-space: nowrap }
+.span-name { display: flex; flex-direction: row-reverse; align-items: center; gap: 0 6px }
 .report { display: flex; align-items: start; gap: 4px; width: fit-content; max-width: 170px; margin: 2px 0 0; padding: 1px 5px; border: 1px solid var(--foreground); border-radius: 4px; background: var(--mark); color: var(--mark-ink); font-size: 11.5px; line-height: 1.3; white-space: normal }
 .report :global(svg) { flex: none; width: 13px; height: 15px }
 .ranking :global(td), .ranking :global(th) { height: auto; padding: 6px 10px; font-size: 13px; white-space: nowrap }

@@ -8,6 +8,7 @@ import ../rules/wording { basis_text, lean_text, time_text }
 import ../state/drill
 import ../state/replay
 import ../state/teams
+import ./span_line { Critical }
 
 data Line {
   span: Span,
@@ -36,7 +37,7 @@ fn line_for(reading: Reading) -> Line {
   }
 }
 
-fn show(span: Span) {
+pub fn show(span: Span) {
   replay.show_peak(span)
   Window.scroll_into_view("sketch")
 }
@@ -67,7 +68,7 @@ pub view RankingTable() {
       view cell(line, field) {
         match field {
           "team" => <TeamBox span={line.span}/>
-          "span" => <button class="link" on.click={show(line.span)}>{span_name(line.span)}</button>
+          "span" => <SpanName span={line.span}/>
           "lean" => <b>{line.lean}</b>
           "standing" => <StandingAndReport line={line}/>
           else => "{@table.cell_text(line, field)}"
@@ -75,6 +76,13 @@ pub view RankingTable() {
       }
     </data_table.Table>
   </section>
+}
+
+view SpanName(span: Span) {
+  <span class="span-name">
+    <button class="link" on.click={show(span)}>{span_name(span)}</button>
+    <Critical span={span}/>
+  </span>
 }
 
 // The report goes here since a phone has no room for another column.

@@ -7,8 +7,10 @@ test "each span has a row, which says what its figure rests on" {
   tab = open_tab("/")
   rows = texts(tab, ".ranking tbody tr")
   expect rows.size == 21
-  expect rows[0] == "1 12F–13F Dealing room 1/144 est. 32.50 s Estimate 12F and 15F Over the limit"
-  expect rows[3] == "4 11F–12F Dealing room 1/152 32.50 s Measured 11F and 12F Over the limit"
+  expect rows[0]
+    == "1 12F–13F Critical Dealing room 1/144 est. 32.50 s Estimate 12F and 15F Over the limit"
+  expect rows[3]
+    == "4 11F–12F Critical Dealing room 1/152 32.50 s Measured 11F and 12F Over the limit"
   expect rows[19]
     == "19 20F–Roof Machine room ≥ 1/497 est. 31.94 s Estimate, lower bound on the average 19F and Roof Can't be ruled out"
   expect rows[20] == "21 B1–1F Vault 1/968 33.44 s Measured B1 and 1F Not seen over"
