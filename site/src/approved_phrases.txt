@@ -132,6 +132,8 @@ Reached at # min
 Missed
 Really #, and read as #
 Really over #, though the records didn't show it:
+The weak story is #.
+Really over the limit, and never visited
 How far the visited spans really leaned
 Next drill
 

@@ -1,6 +1,6 @@
 // Where the inspection teams go, round by round, and how that compares with what really happened.
 import ../rules/lean { Limit, Reading }
-import ../rules/tower { Span }
+import ../rules/tower { Span, roof }
 import ./damage { Damage, damage_from }
 import ./structure { Response }
 
@@ -120,4 +120,15 @@ pub fn overlooked(truth: Response, readings: [Reading], limit: Limit) -> List<Re
 
   under = readings.filter(reading => not reading.lean.is_over(limit))
   under.filter(reading => truth.peak_leans[reading.span] * F64(limit) > 1.0)
+}
+
+// The spans that really went over the limit and had no team, with the worst first.
+pub fn never_visited(truth: Response, plan: Plan, limit: Limit) -> List<Span> {
+  claim every span: Span {
+    result.has(span) == (truth.peak_leans[span] * F64(limit) > 1.0 and plan.visit_to(span) is none)
+  }
+
+  spans = List<Span>.filled_by(roof, span => span)
+  over = spans.filter(span => truth.peak_leans[span] * F64(limit) > 1.0)
+  over.filter(span => not plan.has_visited(span)).sorted_by(span => -truth.peak_leans[span])
 }

@@ -29,7 +29,7 @@ data Story {
 }
 
 // Each drill hides one weak span somewhere above the banking hall.
-fn weak_span(number: Int) -> Int {
+pub fn weak_span(number: Int) -> Span {
   var choices = random.new(number)
   2 + choices.below(15)
 }

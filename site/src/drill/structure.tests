@@ -39,3 +39,16 @@ pub fn true_period(peak_leans: [F64], number: Int) -> F64 {
 
   math.tau * top.sqrt()
 }
+
+test "the weak story that the debrief names is the one that was built soft" (number: u16) {
+  // A slow push from below shifts each story by the load above it, over its stiffness.
+  push = List.filled_by(1500, i => F64(i) / 1500.0)
+  leans = respond(push, number).peak_leans
+  softest = List
+    .filled_by(roof, span => span)
+    .max_by(
+      span => leans[span] * Story(span, false).height * Story(span, false).stiffness
+        / F64(roof - span)
+    )
+  expect softest == some(Int(weak_span(number)))
+}

@@ -2,6 +2,7 @@
 import random
 import test_tabs { BrowserTab, css, open_tab }
 import ../drill/quake { Quake }
+import ../drill/structure { weak_span }
 import ../rules/tower { Floor, Span, occupant }
 import ./model { Choices, Model, Peak, Row, Verdict, floor_label, span_label, time_label }
 import ./steps { enter, enter_limit, number, path_points, texts }
@@ -217,7 +218,7 @@ fn Session.check_still_to_visit(self) {
 
 fn Session.check_debrief(self) {
   if not @is_revealed {
-    expect @tab.count(css(".decision h3:not(#orders), .worst, .overlooked, .leans")) == 0
+    expect @tab.count(css(".decision h3:not(#orders), .worst, .weak, .overlooked, .leans")) == 0
     return
   }
 
@@ -236,6 +237,13 @@ fn Session.check_debrief(self) {
   really_over = @model.rows.filter(row => row.true_lean > 1.0 / F64(@model.limit))
   listed = texts(@tab, ".findings .span b")
   expect really_over.all(row => listed.has(row.name()))
+
+  unvisited =
+    really_over.filter(row => @minutes_to(row.span) is none).sorted_by(row => -row.true_lean)
+  expect texts(@tab, ".never-visited li")
+    == unvisited.map(row => "{row.title()} {row.true_figure()}")
+  expect @tab.is_visible("Really over the limit, and never visited") == not unvisited.is_empty()
+  expect texts(@tab, ".weak b") == [span_label(weak_span(@choices.number))]
 
   missed = really_over.filter(row => @model.verdict(row) != :over).map(row => row.name())
   note = "Really over 1/{@model.limit}, though the records didn't show it: {missed.join(", ")}."

@@ -6,3 +6,4 @@ li small { display: block; color: var(--muted-foreground) }
 h3 { margin: 16px 0 8px; font-size: 15px }
 .overlooked { margin-top: 8px; color: var(--over) }
 .leans { gap: 2px }
+.weak { margin: 8px 0 0 }

@@ -1,5 +1,6 @@
 // What really happened, and how the teams did.
-import ../drill/plan { overlooked, team_count, truly_worst }
+import ../drill/plan { never_visited, overlooked, team_count, truly_worst }
+import ../drill/structure { weak_span }
 import ../rules/tower { Span, occupant, span_name }
 import ../rules/wording { lean_text }
 import ../state/drill
@@ -13,6 +14,7 @@ fn true_lean(span: Span) -> Text {
 pub view Debrief() {
   live worst = truly_worst(drill.truth, drill.readings)
   live reached = @worst.count(reading => teams.plan.has_visited(reading.span))
+  live unvisited = never_visited(drill.truth, teams.plan, drill.limit)
   live missed =
     overlooked(drill.truth, drill.readings, drill.limit).map(reading => span_name(reading.span))
 
@@ -29,15 +31,24 @@ pub view Debrief() {
       </li>
     }
   </ul>
+  <p class="weak">"The weak story is " <b>{span_name(weak_span(drill.number))}</b>"."</p>
   if not @missed.is_empty() {
     <p class="note overlooked">
       "Really over 1/{drill.limit}, though the records didn't show it: {@missed.join(", ")}."
     </p>
   }
+  if not @unvisited.is_empty() {
+    <h3>"Really over the limit, and never visited"</h3>
+    <div class="never-visited"><TrueLeans spans={@unvisited}/></div>
+  }
   <h3>"How far the visited spans really leaned"</h3>
-  <ul class="leans visited">
-    for visit in teams.plan.visits {
-      <li><SpanLine span={visit.span}>{true_lean(visit.span)}</SpanLine></li>
+  <div class="visited"><TrueLeans spans={teams.plan.visits.map(visit => visit.span)}/></div>
+}
+
+view TrueLeans(spans: [Span]) {
+  <ul class="leans">
+    for span in spans {
+      <li><SpanLine span={span}>{true_lean(span)}</SpanLine></li>
     }
   </ul>
 }

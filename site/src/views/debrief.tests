@@ -1,5 +1,5 @@
 import test_tabs { css, open_tab }
-import ./steps { enter, enter_limit, open_after_rounds, send_teams, texts }
+import ./steps { enter, enter_limit, fit_best_sensors, open_after_rounds, send_teams, texts }
 
 with test_tabs
 
@@ -53,6 +53,38 @@ test "the debrief counts every round" {
     == ["Reached at 30 min", "Reached at 30 min", "Reached at 120 min"]
   expect texts(tab, ".visited b") == texts(tab, ".log b")
   expect texts(tab, ".visited .ending")[5..8] == ["1/200", "1/207", "1/150"]
+  expect texts(tab, ".weak") == ["The weak story is 5F–6F."]
+  expect tab.is_visible("Really over the limit, and never visited")
+  expect texts(tab, ".never-visited li") == [
+    "15F–16F Lending 1/149",
+    "16F–17F Risk and audit 1/159",
+    "17F–18F Risk and audit 1/179",
+    "9F–10F Call center 1/186",
+  ]
+}
+
+test "a tick that's never sent is dropped, and its span is missed" {
+  tab = open_after_rounds(2)
+  fit_best_sensors(tab)
+  enter_limit(tab, "143")
+  tab.click("Send a team to 14F–15F")
+  tab.click("Show what really happened")
+  expect texts(tab, ".worst li")[2].starts_with("Missed 14F–15F")
+  expect texts(tab, ".never-visited b") == ["14F–15F"]
+  expect not tab.is_checked("Send a team to 14F–15F") and tab.count(css(".log li")) == 5
+}
+
+test "the list of spans never visited is left out if none was really over, and follows the limit" {
+  tab = open_tab("/")
+  tab.click("Off Ibaraki")
+  send_teams(tab, ["15F–16F", "16F–17F", "17F–18F"])
+  send_teams(tab, ["18F–19F"])
+  tab.click("Show what really happened")
+  expect not tab.is_visible("Really over the limit, and never visited")
+  expect tab.count(css(".never-visited")) == 0
+  enter_limit(tab, "100000")
+  expect tab.count(css(".never-visited li")) == 17
+    and tab.count(css(".never-visited .critical")) == 6
 }
 
 test "the next drill can be reached under a long log, in a low window" {
