@@ -1,4 +1,5 @@
 // How the Building Swayed: a drill in deciding which floors to inspect first after an earthquake.
+import widgets/dialog
 import widgets/toasts
 import ./state/commands
 import ./state/layout
@@ -27,6 +28,7 @@ view Page() {
         <div class="rounds"><Decision/><StillToVisit/></div>
       </div>
     </main>
+    <dialog.ConfirmDialog/>
     <toasts.ToastList/>
   </div>
 }

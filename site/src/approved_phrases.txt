@@ -12,6 +12,10 @@ Off Ibaraki
 Under Tokyo
 Nankai Trough
 Drill no.
+Change to
+That clears this drill's rounds and reports.
+Keep this drill
+Start over
 Sensors
 Help
 Record the same quake with other sensors

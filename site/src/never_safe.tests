@@ -200,6 +200,9 @@ fn Tour.rehearse(edit self, rounds: List<List<Text>> = [["13F–14F"]]) {
     @click("Send teams")
   }
 
+  enter(@tab, "Drill no.", "9999")
+  @read_page()
+  @click("Keep this drill")
   @click("Show what really happened")
   @try_limits()
 }

@@ -46,6 +46,13 @@ pub fn Plan.has_visited(self, span: Span) -> Bool { @visits.any(visit => visit.s
 
 pub fn Plan.has_rounds_left(self) -> Bool { not @is_revealed and @rounds_sent < round_count }
 
+// Whether another drill would throw away rounds whose answer hasn't been seen.
+pub fn Plan.is_under_way(self) -> Bool {
+  claim result == (not @visits.is_empty() and not @is_revealed)
+
+  @rounds_sent > 0 and not @is_revealed
+}
+
 // When the next round would report.
 pub fn Plan.next_minutes(self) -> Int { (@rounds_sent + 1) * round_minutes }
 

@@ -23,11 +23,10 @@ pub live readings = rank(@network)
 pub live beats = rhythm.track(@network.below(basement), @network.above(roof - 1))
 pub live rhythm_change = rhythm.compare(@beats)
 
-pub fn set_kind(chosen: Quake) { @kind = chosen }
+// The rounds belong to one drill, so this is called through teams.stet.
+pub fn choose(quake: Quake, chosen: DrillNumber) { (@kind, @number) = (quake, chosen) }
 
-pub fn set_number(chosen: DrillNumber) { @number = chosen }
-
-pub fn next() { @number = @number % last_number + 1 }
+pub fn next_number() -> DrillNumber { @number % last_number + 1 }
 
 pub fn set_limit(entered: Limit) { @limit = entered }
 

@@ -14,7 +14,7 @@ fn send() {
 
 fn go_on() {
   if teams.plan.is_revealed {
-    drill.next()
+    teams.next_drill()
     Window.scroll_into_view("top")
   } else {
     teams.show_answer()

@@ -2,15 +2,17 @@ import icons { Icon }
 import ../drill/quake { Quake }
 import ../state/drill { DrillNumber }
 import ../state/layout
+import ../state/teams
 import ./help { Help }
 import ./sensor_dialog { SensorDialog }
 
 action enter_number(number: DrillNumber) {
   restart if running
 
-  if layout.is_list_pressed() { await layout.wait_for_click() }
+  // A question moves nothing, and has to come before a click that would end the drill.
+  if not teams.plan.is_under_way() and layout.is_list_pressed() { await layout.wait_for_click() }
   layout.hold_during_press()
-  drill.set_number(number)
+  teams.choose_drill(drill.kind, number)
 }
 
 pub view Masthead() {
@@ -25,7 +27,10 @@ pub view Masthead() {
     <div class="row">
       <div class="segmented" role="group" aria-label="Quake">
         for kind in Quake.all {
-          <button aria-pressed={kind == drill.kind} on.click={drill.set_kind(kind)}>
+          <button
+            aria-pressed={kind == drill.kind}
+            on.click={teams.choose_drill(kind, drill.number)}
+          >
             {kind.title}
           </button>
         }

@@ -1,5 +1,5 @@
 import test_tabs { css, open_blank_tab, open_tab, wait }
-import ./steps { texts }
+import ./steps { enter, open_after_rounds, send_teams, texts }
 
 with test_tabs
 
@@ -34,4 +34,66 @@ test "a tap finishes a drill's number too" {
   tab.tap(each("Play", "2F–3F"))
   wait(100ms)
   expect tab.value("Drill no.") == "7" and texts(tab, ".findings .span") != findings
+}
+
+test "once a round has been sent, another number or quake asks first" {
+  tab = open_after_rounds(1)
+  enter(tab, "Drill no.", "5")
+  expect tab.has_text(css("dialog"), "Change to Under Tokyo 5?")
+  tab.click("Keep this drill")
+  expect tab.value("Drill no.") == "4" and tab.count(css(".log li")) == 3
+  tab.click("Nankai Trough")
+  tab.click("Start over")
+  expect texts(tab, ".masthead [aria-pressed=true]") == ["Nankai Trough"]
+  expect tab.value("Drill no.") == "4" and texts(tab, ".log li") == []
+  send_teams(tab, ["5F–6F"])
+  expect texts(tab, ".log .ending") == ["30 min"]
+  enter(tab, "Drill no.", "5")
+  tab.click("Start over")
+  expect tab.value("Drill no.") == "5" and texts(tab, ".log li") == []
+}
+
+test "keeping the drill leaves everything as it was" {
+  tab = open_after_rounds(1)
+  for target in ["Send a team to 1F–2F", "20F–Roof", "Zoom in"] { tab.click(target) }
+  tab.press("a")
+  before = tab.screen()
+  if each(true, false) { tab.click("Off Ibaraki") } else { enter(tab, "Drill no.", "5") }
+
+  // Enter answers with whichever button has the focus.
+  match each("", "escape", "enter") {
+    "" => tab.click("Keep this drill")
+    key => tab.press(key)
+  }
+
+  expect tab.screen() == before
+  expect texts(tab, ".masthead [aria-pressed=true]") == ["Under Tokyo"]
+  expect tab.value("Drill no.") == "4" and tab.is_checked("Send a team to 1F–2F")
+}
+
+test "nothing is asked before the first round, for the same drill, or after the answer" {
+  tab = open_tab("/")
+  tab.click("Send a team to 5F–6F")
+  tab.click("Off Ibaraki")
+  expect tab.count(css("dialog, .ranking input:checked")) == 0
+  send_teams(tab, ["5F–6F"])
+  tab.click("Off Ibaraki")
+  enter(tab, "Drill no.", "04")
+  expect tab.count(css("dialog")) == 0 and tab.count(css(".log li")) == 1
+  tab.click("Show what really happened")
+  if each(true, false) { tab.click("Under Tokyo") } else { enter(tab, "Drill no.", "5") }
+  expect tab.count(css("dialog, .log li, .worst")) == 0
+}
+
+test "a press that finishes another number brings up the question, and doesn't end the drill" {
+  tab = open_after_rounds(1)
+  tab.type("Drill no.", "5")
+  tab.hover(each("Show what really happened", "Nankai Trough"))
+  tab.pointer_down()
+  tab.pointer_up()
+  wait(100ms)
+  expect tab.has_text(css("dialog"), "Change to Under Tokyo 5?")
+  tab.click("Keep this drill")
+  expect tab.value("Drill no.") == "4" and tab.count(css(".log li")) == 3
+  expect tab.count(css("dialog, .worst")) == 0
 }
