@@ -24,7 +24,7 @@ body { background: var(--paper); font-variant-numeric: tabular-nums }
 main { display: grid; grid-template-columns: minmax(0, 1fr); gap: 12px; max-width: 1560px; margin: auto; padding: 12px 20px 40px }
 
 .summary { display: grid; grid-template-columns: minmax(0, 1fr) 390px; gap: 12px }
-.planning { display: grid; grid-template-columns: minmax(0, 1fr) 330px; gap: 12px }
+.planning { display: grid; grid-template-columns: minmax(0, 1fr) 330px; align-items: start; gap: 12px }
 .rounds { display: grid; grid-template-columns: minmax(0, 1fr); align-content: start; gap: 12px }
 .workbench { display: grid; grid-template-columns: clamp(380px, 31%, 460px) minmax(0, 1fr); gap: 12px }
 

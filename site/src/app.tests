@@ -1,4 +1,5 @@
 import test_tabs { css, open_tab }
+import ./views/steps { send_teams, texts }
 
 with test_tabs
 
@@ -48,4 +49,23 @@ test "the page fits a phone, where a slider under the sketch bends it" {
   expect not tab.overflows_horizontally(css("html"))
   tab.type("Instant in the sketch", "2000")
   expect tab.is_visible("The tower at 40.00 s")
+}
+
+test "a whole drill can be rehearsed on a phone" {
+  tab = open_tab("/")
+  tab.resize(360, 700)
+  send_teams(tab, ["5F–6F", "10F–11F", "20F–Roof"])
+  expect texts(tab, ".ranking .critical").size == 6 and texts(tab, ".ranking .report").size == 3
+  expect texts(tab, ".log li").size == 3 and texts(tab, ".still-to-visit li").size == 16
+  expect not tab.overflows_horizontally(css("html"))
+
+  tab.click("Off Ibaraki")
+  question = tab.bounding_box(css("dialog"))
+  expect question.x >= 0.0 and question.x + question.width <= 360.0
+  tab.click("Keep this drill")
+  tab.click("Show what really happened")
+  expect tab.is_visible("Really over the limit, and never visited")
+  expect not tab.overflows_horizontally(css("html"))
+  tab.click("Next drill")
+  expect texts(tab, ".log li") == []
 }

@@ -1,5 +1,5 @@
 import test_tabs { css, open_tab }
-import ./steps { enter, open_after_rounds, texts }
+import ./steps { enter, open_after_rounds, send_teams, texts }
 
 with test_tabs
 
@@ -49,4 +49,17 @@ test "a visited span's row gives its whole report, beside a standing that hasn't
   expect cells[0] == "Over the limit Heavy: doors jammed" and cells[4] == "Over the limit"
   expect cells[20] == "Not seen over No damage seen, but finishes can hide it"
   expect texts(tab, ".ranking .standing") == texts(open_tab("/"), ".ranking .standing")
+}
+
+test "the table fits its panel, from a phone to a wide window, with reports and without" {
+  tab = open_tab("/")
+  if each(false, true) {
+    enter(tab, "Drill no.", "685")
+    send_teams(tab, ["12F–13F", "14F–15F", "B1–1F"])
+  }
+
+  for width in [320, 360, 390, 761, 981, 1000, 1121, 1241] {
+    tab.resize(width, 800)
+    expect (width, tab.overflows_horizontally(css(".ranking div"))) == (width, false)
+  }
 }
