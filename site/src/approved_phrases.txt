@@ -80,7 +80,7 @@ Integrated as it is, a sensor's tiny error walks the floor away.
 Where each floor was, with the drift removed.
 Each trace spans # gal.
 Each trace spans # cm.
-Peak, A–B
+Peak shaking, A–B
 Unknown after the sensor saturated
 Lean
 overall peak

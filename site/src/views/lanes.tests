@@ -39,3 +39,13 @@ test "a floor walks off to the end of the record with drift, and comes to rest w
   expect furthest_point(tab, "[data-floor='19'] .ink")?.0 is some(2500..=4000)
   expect texts(tab, "[data-floor='21'] .unknown") == ["Unknown after the sensor saturated"]
 }
+
+test "the figures in gal are labeled as shaking, even beside traces of movement" {
+  tab = open_tab("/")
+  tab.click(each("With drift", "Movement"))
+  expect texts(tab, ".figures, [data-floor='0'] .figure") == ["Peak shaking, A–B", "251 gal"]
+
+  tab.resize(each(1280, 360), 800)
+  label = tab.bounding_box(css(".figures"))
+  expect label.y + label.height <= tab.bounding_box(css("[data-floor='21']")).y
+}

@@ -29,7 +29,7 @@ pub view Traces() {
         "{replay.stage.summary} Each trace spans ±{amount_text(lanes.full_scale)} {replay.stage.unit}."
       </p>
       <div class="lanes">
-        <small class="figures">"Peak, A–B"</small>
+        <small class="figures">"Peak shaking, A–B"</small>
         <SensorLanes/>
         <LeanLane/>
         <RhythmLane/>
