@@ -84,8 +84,8 @@ Peak shaking, A–B
 Unknown after the sensor saturated
 Lean
 overall peak
-Rhythm Period # s at # s
-Rhythm Period Unclear at # s
+Rhythm Period # s # s # s at # s
+Rhythm Period # s # s Unclear at # s
 A B A to B # s
 Peak shaking between them # gal
 (# floors)

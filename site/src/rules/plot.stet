@@ -12,6 +12,23 @@ pub fn y(value: F64, full_scale: F64) -> Int {
   (-1000.0 * value / full_scale).round().to_int_clamped()
 }
 
+// The two periods that are marked on the rhythm's lane, in tenths of a second.
+pub data PeriodScale { low: Int, high: Int }
+
+// It takes in every period, and has a least size so that noise doesn't look like a change.
+pub fn PeriodScale.new(shortest: F64, longest: F64) -> PeriodScale {
+  margin = max(0.3 - (longest - shortest), 0.0) / 2.0
+  PeriodScale {
+    low: (10.0 * (shortest - margin)).floor().to_int_clamped(),
+    high: (10.0 * (longest + margin)).ceil().to_int_clamped(),
+  }
+}
+
+// The marks are at ±750, which leaves room for their labels.
+pub fn PeriodScale.y(self, period: F64) -> Int {
+  y(10.0 * period - F64(@low + @high) / 2.0, F64(@high - @low) / 1.5)
+}
+
 // When there are more samples than pixels, each bucket keeps its lowest and its highest, so that
 // zooming out never hides a peak.
 pub fn path(samples: [F64], full_scale: F64, viewport: Viewport) -> Text {
@@ -47,3 +64,7 @@ test "a spike of one sample still shows when the whole record does" {
   samples[3003] = 1.0
   expect path(samples, 1.0, Viewport.whole()).contains(" 5005,-1000 ")
 }
+
+expect PeriodScale(2.13, 2.35) == PeriodScale { low: 20, high: 24 }
+expect PeriodScale(2.12, 2.12) == PeriodScale { low: 19, high: 23 }
+expect [2.0, 2.3, 2.6].map(period => PeriodScale(2.01, 2.59).y(period)) == [750, 0, -750]

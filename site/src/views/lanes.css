@@ -12,6 +12,9 @@ path { fill: none; vector-effect: non-scaling-stroke }
 .clipped { stroke: #e5a11c; stroke-width: 3; opacity: .7 }
 .limit { stroke: var(--over); stroke-dasharray: 4 3 }
 .before { stroke: var(--faint-ink); stroke-dasharray: 4 3 }
+.lane.rhythm-lane { flex-basis: 76px }
+.period-mark { position: absolute; right: 0; left: -4px; height: 1px; translate: 0 -50%; background: color-mix(in srgb, var(--ink) 18%, transparent) }
+.period-mark small { position: absolute; right: calc(100% + 3px); line-height: 1; translate: 0 -50%; white-space: nowrap }
 .beats { stroke: var(--ink); stroke-width: 4; stroke-linecap: round }
 .unknown {
   position: absolute; inset: 2px 0; display: grid; place-content: center; overflow: hidden;

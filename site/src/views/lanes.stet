@@ -70,24 +70,29 @@ pub view LeanLane() {
 
 pub view RhythmLane() {
   live periods = drill.beats.filter_map(beat => beat.period)
-  live shortest = @periods.min() else 0.0
-  live longest = @periods.max() else 0.0
-  live current = period_at(drill.beats, replay.now)
-
-  // The scale has a least size, so that noise doesn't look like a change.
-  fn y(period: F64) -> Int {
-    plot.y(period - (@shortest + @longest) / 2.0, max(0.65 * (@longest - @shortest), 0.2))
+  live scale = plot.PeriodScale(@periods.min() else 0.0, @periods.max() else 0.0)
+  live marks = if @periods.is_empty() {
+    []
+  } else {
+    [@scale.high, @scale.low].map(tenths => F64(tenths) / 10.0)
   }
 
-  live dots =
-    drill.beats.filter_map(beat => "M{plot.x(replay.viewport, beat.at)},{y(try beat.period)} v1")
+  live current = period_at(drill.beats, replay.now)
+  live dots = drill.beats.filter_map(
+    beat => "M{plot.x(replay.viewport, beat.at)},{@scale.y(try beat.period)} v1"
+  )
 
   <div class="lane tall rhythm-lane">
     <span class="name"><b>"Rhythm"</b><small>"Period"</small></span>
     <div class="paper">
+      for i, period in @marks key i {
+        <div class="period-mark" style.top="{50.0 + F64(@scale.y(period)) / 20.0}%">
+          <small>"{period.to_fixed(1)} s"</small>
+        </div>
+      }
       <svg viewBox={plot.view_box} preserveAspectRatio="none" aria-hidden="true">
         if drill.rhythm_change is some(found) {
-          <path class="before" d="M0,{y(found.before)} H10000"/>
+          <path class="before" d="M0,{@scale.y(found.before)} H10000"/>
         }
         <path class="beats" d={@dots.join("")}/>
       </svg>

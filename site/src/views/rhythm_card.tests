@@ -1,5 +1,5 @@
 import test_tabs { css, open_tab }
-import ./steps { texts }
+import ./steps { path_points, texts }
 
 with test_tabs
 
@@ -29,4 +29,19 @@ test "each wave is drawn at its own period" {
   // The fifth crest comes after 4.25 periods, at 20 units to a second.
   (row, crest) = each(("first", " 182,-10.0 "), ("last", " 199,-10.0 "))
   expect tab.attribute(css(".rhythm dl div:{row}-child path"), "d")?.contains(crest) == true
+}
+
+test "the rhythm's lane has a scale in seconds, against which its earlier period can be read" {
+  tab = open_tab("/")
+  expect texts(tab, ".period-mark") == ["2.4 s", "2.0 s"]
+
+  tab.click(each("Under Tokyo", "Off Ibaraki", "Nankai Trough"))
+  figures = texts(tab, ".rhythm .period, .period-mark")
+    .filter_map(text => text.strip_suffix(" s")?.to_float())
+  [before, _, high, low] = figures else panic("a figure is missing")
+  [top, bottom, line] = tab.bounding_boxes(css(".period-mark, .rhythm-lane .before"))
+      .map(box => box.y + box.height / 2.0)
+    else panic("a line is missing")
+  expect (low + (high - low) * (bottom - line) / (bottom - top)).is_near(before, 0.015)
+  expect path_points(tab, ".beats").all(((_, y)) => y.abs() <= 750)
 }
