@@ -30,7 +30,7 @@
   .report :global(svg) { display: none }
 }
 
-@media (max-width: 380px) {
+@media (max-width: 350px) {
   .ranking :global(td), .ranking :global(th) { padding-inline: 2px }
   .ranking :global(td:nth-child(5)) { white-space: normal }
   .link { white-space: nowrap }
