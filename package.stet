@@ -7,4 +7,9 @@ limits site
   // No drill is changed without clearing the rounds.
   only site/src/state/teams may use site/src/state/drill.choose
 
+  // The simulation's answer reaches the page only through the records, the reports and the debrief.
+  only site/src/state/teams, site/src/views/debrief may use site/src/state/drill.truth
+  only site/src/state/drill may use site/src/drill/structure.respond
+  only site/src/views/debrief may use site/src/drill/structure.weak_span
+
 ui site/

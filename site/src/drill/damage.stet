@@ -2,12 +2,12 @@
 import ../rules/lean { Lean, Reading }
 
 // From the mildest to the gravest. No case means "safe", since a team can't see that.
-pub table Damage | mark: Str | report: Str {
-  none_seen | "None seen" | "No damage seen, but finishes can hide it"
-  light | "Light" | "Light: hairline cracks"
-  moderate | "Moderate" | "Moderate: walls cracked"
-  heavy | "Heavy" | "Heavy: doors jammed"
-  severe | "Severe" | "Severe: frame damaged"
+pub table Damage | mark: Str   | report: Str {
+  none_seen      | "None seen" | "No damage seen, but finishes can hide it"
+  light          | "Light"     | "Light: hairline cracks"
+  moderate       | "Moderate"  | "Moderate: walls cracked"
+  heavy          | "Heavy"     | "Heavy: doors jammed"
+  severe         | "Severe"    | "Severe: frame damaged"
 }
 
 // The first row that a lean is over. A true lean and a figure are compared in different ways.

@@ -102,6 +102,22 @@ pub fn Plan.send(edit self, truth: Response) {
   @rounds_sent += 1
 }
 
+// The harm to avoid is a round that gives the answer away. Two towers with the same damage where
+// the teams went leave the same plan, however else they differ.
+pub proof fn a_round_tells_only_its_damage(plan: Plan, first: Response, second: Response) {
+  require every span in plan.ticked {
+    damage_from(first.peak_leans[span]) == damage_from(second.peak_leans[span])
+  }
+
+  claim identical(after_round(plan, first), after_round(plan, second))
+}
+
+spec fn after_round(plan: Plan, truth: Response) -> Plan {
+  var sent = plan
+  sent.send(truth)
+  sent
+}
+
 // Ends the drill, if a round has been sent.
 pub fn Plan.reveal_answer(edit self) {
   claim @is_revealed == (@rounds_sent > 0)

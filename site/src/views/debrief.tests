@@ -1,4 +1,4 @@
-import test_tabs { css, open_tab }
+import test_tabs { BrowserTab, css, open_tab }
 import ./steps { enter, enter_limit, fit_best_sensors, open_after_rounds, send_teams, texts }
 
 with test_tabs
@@ -93,4 +93,26 @@ test "the next drill can be reached under a long log, in a low window" {
   tab.click("Show what really happened")
   tab.click("Next drill")
   expect tab.value("Drill no.") == "5"
+}
+
+fn leans_shown(tab: BrowserTab) -> Set<Text> {
+  words = texts(tab, "body").join(" ").replace(",", "").words().list()
+  Set.of(words.filter(word => word.starts_with("1/")).map(word => Text(word)))
+}
+
+test "the rounds bring no new figure to the page, and don't name the weak story" {
+  on_record = leans_shown(open_tab("/"))
+  tab = open_after_rounds(4)
+  expect leans_shown(tab) == on_record and not tab.has_text(css("body"), "weak")
+  tab.click("Show what really happened")
+  expect leans_shown(tab).difference(on_record).has("1/139") and tab.has_text(css("body"), "weak")
+}
+
+test "another drill's answer doesn't show, even for a moment, as the last one's goes" {
+  tab = open_after_rounds(1)
+  tab.click("Show what really happened")
+  answer = texts(tab, ".worst, .weak, .leans")
+  target = each("Next drill", "Nankai Trough")
+  always(() => [answer, []].has(texts(tab, ".worst, .weak, .leans")), () => tab.click(target))
+  expect answer != [] and texts(tab, ".worst, .weak, .leans") == []
 }

@@ -168,7 +168,9 @@ pub fn Row.is_worse_than_it_read(self) -> Bool {
 
 pub fn Row.is_critical(self) -> Bool { [4, 5, 6, 7, 11, 12].has(@span) }
 
-pub fn Row.tag(self) -> Str { if @is_critical() { " Critical" } else { "" } }
+pub fn Row.tag(self) -> Str {
+  if @is_critical() { " Critical" } else { "" }
+}
 
 // How a list of spans begins this one's line.
 pub fn Row.title(self) -> Text { "{@name()} {occupant(@span)}{@tag()}" }
