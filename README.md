@@ -9,7 +9,7 @@ A drill for a Japanese bank's contingency planners: after a quake, which floors 
 ## Using it
 
 1. Choose a quake and a drill number, and enter a lean limit. A number always gives the same records, and hides one weak story.
-2. Drag across the traces, or press Play, to bend the tower. P plays or pauses, once for each press, however long it's held. The tabs show the recorded shaking, and the movement with its drift and without. Zoom with the slider, a pinch or Ctrl-scroll, and pan with Shift-drag.
+2. Drag across the traces, or press Play, to bend the tower. P plays or pauses, once for each press, however long it's held. The tabs show the recorded shaking, and the movement with its drift and without. The figures in gal are the peaks of shaking on all three. Zoom with the slider, a pinch or Ctrl-scroll, and pan with Shift-drag.
 3. Drag cursors A and B to measure time and peak shaking. "Time one sway" puts them on two crests of the chosen span's lean, if it has a sway within five seconds of the playhead. A notice says when that sway is under 90% of the shorter of the rhythm's "Before" and "After", or over 110% of the longer, going by the figures as shown.
 4. Tick one to three spans in the ranking, press "Send teams", and read their reports. After up to four rounds, see what really happened.
 5. Open Sensors to record the same quake with more sensors, or better ones.
@@ -26,7 +26,7 @@ A drill for a Japanese bank's contingency planners: after a quake, which floors 
 
 ## The rules that it keeps
 
-A span is the story between two neighboring floors. The proofs are about the functions in site/src/rules and drill/plan.stet, and assume that those return. **They begin at each sensor's movement, and end at the lists and figures that the views are given.** That the movement is true to the tower, and that the page draws those answers, is only tested.
+A span is the story between two neighboring floors. The proofs are about the functions in site/src/rules, and in plan.stet, damage.stet and waiting.stet in site/src/drill. They assume that those return. **They begin at each sensor's movement and the simulation's true leans, and end at the lists and figures that the views are given.** That the movement is true to the tower, and that the page draws those answers, is only tested.
 
 | Rule | Proved | Only tested |
 |-|-|-|
@@ -35,13 +35,17 @@ A span is the story between two neighboring floors. The proofs are about the fun
 | A saturated reading is a lower bound | A lean is labeled a lower bound just when one of its two sensors saturated, and a peak of shaking just when it covers a saturated sample. A figure begins with "≥" just when it's a lower bound, and its basis ends in "bound on the average" just when it's also an estimate. A recording has no movement from its first saturated sample on. | That such a lean doesn't overstate the true one, or for an estimate the true average, by more than the error below. The bars' arrows. |
 | Every span over the limit is listed | A span is listed as over just when the sensors around it were out of line by more than the limit, at some instant before either saturated. Any other is "Can't be ruled out" just when one of them saturated, or their furthest shift, with the most that it can read low by, would put that one story over. The ranking has all 21 spans, placed in the order of their figures. | Reading the limit that's typed, for every limit. That no shift reads lower than is allowed for, so that a span that really went over is always on one of the two lists. |
 | The headline agrees with the lists, and never counts an estimate as over without saying so | It begins with the number of spans that read over the limit, or else the number in doubt. If any are over, it says how many of those are estimates, saturated or not, and how many more can't be ruled out. | That it says nothing else, and leaves out a count of none. |
-| The page never declares the building or any floor safe, to the eye or to a screen reader | Nothing. | A tour of the page, with Help, Sensors, the debrief and the mildest findings, always finds the caution, and no phrase that isn't in site/src/approved_phrases.txt. Every string in the source, the style sheets and index.html is made of those phrases, or is in approved_strings.txt beside it. That covers the page's own labels for screen readers, and wording that no drill brings up. It doesn't cover pictures, or, outside the tour's visible text, the words of Stet's widgets and those that code builds from names or from other approved strings. |
+| A drill has up to four rounds, which can't be undone | At most three spans are ticked. An unticked span can be ticked just when a team is free, it's unvisited, a round is left and the answer is hidden. Sending clears the ticks, keeps the earlier reports, and adds one for each ticked span at 30 min times the round's number. No span has two, and they're in order of time and then of span. The answer can be shown just when a round has been sent, and leaves no ticks. | The buttons, the log and the marks. Asking before another drill, and keeping the rounds when the limit or the sensors change. That the log is marked up to be announced, though no real screen reader has been tried. |
+| A report goes by the true lean | Its grade is the first row that the span's true peak is over. It's worse than it read just when it's graver than the row for the figure's N. | Each grade's words, and that the log compares a report with its own span's figure. |
+| Until the answer is shown, the page tells only the records and the reports | A round leaves the same plan in any two towers that have the same damage where the teams went. The compiler also keeps the page's other modules from reading the drill's truth, which package.stet allows to the rounds and the debrief. | That the debrief is drawn only once the answer is shown, and never for the next drill. |
+| A listed span has a report or is still to visit, and never both | A span is still to visit just when it's over the limit or can't be ruled out, and has no report. The critical ones come first, and each group keeps the ranking's order. A span is critical just when it's the Data center, Settlements or the Dealing room. | The count, the figures and the "Critical" tags on the page. |
+| The page never declares the building or any floor safe, to the eye or to a screen reader | Nothing. | A tour of the page, with Help, Sensors, every kind of report, the debrief and the mildest findings, always finds the caution, and no phrase that isn't in site/src/approved_phrases.txt. Every string in the source, the style sheets and index.html is made of those phrases, or is in approved_strings.txt beside it. That covers the page's own labels for screen readers, and wording that no drill brings up. It doesn't cover pictures, or, outside the tour's visible text, the words of Stet's widgets and those that code builds from names or from other approved strings. |
 
-It's also proved that a sensor's peak shaking is its largest sample in the time that's asked for, that its figure is that sample in gal, and that the hardest shaken floors are those with the highest peak. The zoom stays inside the record, and pointing at the traces picks an instant that's in sight. A sway that's timed is within five seconds of the playhead, and is called far from the rhythm just when it's beyond that 90% or 110%, and never when the rhythm couldn't be compared. Rounding those periods, and showing the notice, are only tested. A plan has at most three teams, and a tick changes no other span. The debrief's overlooked spans are just those that really went over and didn't read as over.
+It's also proved that a sensor's peak shaking is its largest sample in the time that's asked for, that its figure is that sample in gal, and that the hardest shaken floors are those with the highest peak. The zoom stays inside the record, and pointing at the traces picks an instant that's in sight. A sway that's timed is within five seconds of the playhead, and is called far from the rhythm just when it's beyond that 90% or 110%, and never when the rhythm couldn't be compared. Rounding those periods, and showing the notice, are only tested. A tick changes no other span. The debrief's overlooked spans are just those that really went over and didn't read as over, and those that it calls never visited are just the ones that really went over and have no report. Their order is only tested.
 
-The simulation, the rhythm, the sketch, finding a sway's crests, the gestures and the rest of the debrief are only tested. That a record has 6,000 samples, and that the sensors run in order from the basement to the roof, is checked at run time wherever the compiler can't prove it.
+The simulation, the rhythm and its scale, the sketch, finding a sway's crests, the gestures and the rest of the debrief are only tested. That a record has 6,000 samples, and that the sensors run in order from the basement to the roof, is checked at run time wherever the compiler can't prove it.
 
-**The page is held to a plain model** (views/model.tests) in twelve sessions of drawn drills, sensors and limits, which change both before the answer is shown and after. Each step reads back the findings, the table, the bars, the stories' colors, the lean's trace, the peaks of shaking and the debrief. The sessions come from fixed seeds, and don't zoom or move the cursors, which other tests do in one drill.
+**The page is held to a plain model** (views/model.tests) in twelve sessions of drawn drills and rounds. The sensors and the limit change before the rounds, after them, and once the answer is shown. Each step reads back the findings, the table, the bars, the stories' colors, the lean's trace, the peaks of shaking, the log, the marks, "Still to visit" and the debrief. The sessions come from fixed seeds, and don't zoom, move the cursors or leave a drill that's under way, which other tests do in one drill.
 
 ## How close the readings are
 
@@ -65,12 +69,17 @@ This is tested against the simulation's own answer, and not proved. `stet test` 
 - **A span that reads just under the limit can't be ruled out,** since a reading can be low by 8% plus 0.33 mm. At a limit of 1/200, that's a measured 4 m story that reads from 1/200 to 1/221. The debrief names the spans that really went over and didn't read so.
 - **A lean that equals the limit isn't over it.** The N of 1/N is rounded down, so the figure always agrees with the list.
 - **The rhythm** is fitted to ten seconds of the roof's and the basement's records at a time. It has gaps where the fit is poor, as it often is when the main shaking begins, or a sensor saturated. "Before" and "after" are the medians of the first and last 20 seconds, and a change that rounds to under 3% isn't called one.
+- **The rhythm's scale** marks two periods, in whole tenths of a second, which take in every dot. They're at least 0.3 s apart, so that noise doesn't look like a change.
+- **The ranking gives a whole report under the span's standing,** since a phone has no room for another column. The sketch has room for only a word or two, so its mildest mark is "None seen", and its key says that finishes can hide damage.
+- **"Still to visit" stays after the fourth round and the answer,** and goes on following the limit and the sensors.
+- **The weak story is the one that was built soft,** which needn't be among those that leaned furthest.
+- **A typed drill number takes effect on Enter, or on leaving the field.** If that's by a click on the findings, the ranking or the teams, the click lands first, in the drill that was in sight. If a drill is under way, the question comes at once instead.
 - **The error in leans of about a millimeter stays,** as "How close the readings are" gives it.
 - **The page saves nothing, for now.** A reload forgets the rounds, the limit and the sensors, without asking.
 - The tower sways in one direction, never twists and keeps no permanent tilt. The quakes are made up, and only named after real places. This is for rehearsal, and not for assessing a real building.
 
 ## The code
 
-In site/src, `rules/` analyzes records, `drill/` makes them up and holds the answer, `state/` has the page's vars, and `views/` draws them.
+In site/src, `rules/` analyzes records, `drill/` makes them up and holds the answer and the rounds, `state/` has the page's vars, and `views/` draws them.
 
 The page uses Stet's look, data_table, gestures, range_slider, tabs, dialog, toasts, shortcuts and icons. It leaves out zoomable, which scales a picture both ways, where the traces zoom only in time and are plotted afresh. It leaves out panes, since the sketch has a fixed shape and the page scrolls, and tooltips, since the terms are explained in Help, where a finger can reach them too.
