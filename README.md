@@ -24,6 +24,16 @@ A drill for a Japanese bank's contingency planners: after a quake, which floors 
 - **Until the answer is shown, the page tells nothing beyond the records,** except the reports. The debrief then gives each visited span's true lean, when each of the worst three was reached, the weak story, and the spans that were really over the limit and never visited, worst first.
 - **Changing the limit or the sensors keeps the rounds and reports.** Another quake or number clears them, and asks first from the first round until the answer is shown. "Next drill" doesn't ask.
 
+## Critical departments
+
+The panel at the top has one line each for the Data center (4F–6F), Settlements (6F–8F) and the Dealing room (11F–13F), always in that order. Each has two spans.
+
+- **The figure is the further of the two spans' leans.** It has "est." if either span is an estimate, and "≥" if either is a lower bound.
+- **The standing is the graver of the two spans' standings,** so it's "Not seen over" only when both are.
+- **The line ends in "Not visited",** or else in how many of its spans have a report, and the gravest of those in its full words. A tick that hasn't been sent doesn't count. Within a drill, that report never gets milder.
+- **The lines follow the present drill, limit, sensors and rounds.** They're there before the first round, and showing the answer leaves them as they were.
+- **The panel changes nothing else on the page,** and gives no advice on moving.
+
 ## The rules that it keeps
 
 A span is the story between two neighboring floors. The proofs are about the functions in site/src/rules, and in plan.stet, damage.stet and waiting.stet in site/src/drill. They assume that those return. **They begin at each sensor's movement and the simulation's true leans, and end at the lists and figures that the views are given.** That the movement is true to the tower, and that the page draws those answers, is only tested.
@@ -61,6 +71,7 @@ This is tested against the simulation's own answer, and not proved. `stet test` 
 ## Decisions and limits
 
 - **A saturated sensor's movement stops where it saturates.** Integrating a clipped record can give too much as easily as too little, so going on wouldn't give a lower bound. The bound can therefore be far below the true peak.
+- **The shading after a sensor saturated is labeled whole or not at all.** Where "Unknown after the sensor saturated" has no room, it says "Unknown", and where that has none, nothing.
 - **An estimate is the average between two sensors,** so the spans between them share a figure and a rank. Any one of them may have taken the whole shift, so an estimate of 1/799 over four stories can't be ruled out at a limit of 1/200.
 - **A figure with "≥" is the reading until a sensor saturated, with no error taken off.** On an estimate it bounds only the average, as its basis and Help say. In Under Tokyo 685, 12F–13F reads "≥ 1/117 est." and really leaned 1/170. A measured one has the same error as any other reading.
 - **A saturated span ranks by its figure,** though that can put the span that really leaned furthest below tenth place, as in Under Tokyo 8. In 400 Under Tokyo drills, ranking saturated spans first cut the top three's reach from 1.6 of the worst three to about 1.1.
