@@ -42,6 +42,8 @@ After
 The tower at #
 # Each trace spans ±# #.
 cm
+Unknown
+after the sensor saturated
 Period
 Unclear
 at #

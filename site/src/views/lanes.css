@@ -17,8 +17,17 @@ path { fill: none; vector-effect: non-scaling-stroke }
 .period-mark small { position: absolute; right: calc(100% + 3px); line-height: 1; translate: 0 -50%; white-space: nowrap }
 .beats { stroke: var(--ink); stroke-width: 4; stroke-linecap: round }
 .unknown {
-  position: absolute; inset: 2px 0; display: grid; place-content: center; overflow: hidden;
+  position: absolute; inset: 2px 0; display: grid; place-content: center; overflow: hidden; container-type: inline-size;
   background: repeating-linear-gradient(135deg, #e5a11c30 0 3px, transparent 3px 7px);
   color: var(--saturated); font-size: 11px; white-space: nowrap;
 }
-.unknown span { padding: 0 6px; background: var(--sheet) }
+.unknown > span { padding: 0 6px; background: var(--sheet) }
+
+/* A label that's cut off can read "known", so it's shortened or left out first. These widths leave room for a wide font. */
+@container (max-width: 21em) {
+  .reason { display: none }
+}
+
+@container (max-width: 7em) {
+  .unknown > span { display: none }
+}

@@ -112,7 +112,7 @@ view Unknown(from: Size) {
 
   if from < sample_count and @start < 1.0 {
     <div class="unknown" style.left="{100.0 * @start}%">
-      <span>"Unknown after the sensor saturated"</span>
+      <span>"Unknown"<span class="reason">" after the sensor saturated"</span></span>
     </div>
   }
 }

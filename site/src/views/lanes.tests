@@ -49,3 +49,45 @@ test "the figures in gal are labeled as shaking, even beside traces of movement"
   label = tab.bounding_box(css(".figures"))
   expect label.y + label.height <= tab.bounding_box(css("[data-floor='21']")).y
 }
+
+const whole_label = "Unknown after the sensor saturated"
+
+// The label on a lane's shading, if it has one, which has to lie inside that shading.
+fn shading_label(tab: BrowserTab, lane: Str) -> Text {
+  shading = tab.bounding_box(css("{lane} .unknown"))
+  label = texts(tab, "{lane} .unknown > span").first() else return ""
+  box = tab.bounding_box(css("{lane} .unknown > span"))
+  expect shading.x <= box.x and box.x + box.width <= shading.x + shading.width
+  expect shading.y <= box.y and box.y + box.height <= shading.y + shading.height
+  label
+}
+
+test "on a phone the roof is still shaded from where it saturated, under a shorter label" {
+  tab = open_tab("/")
+  tab.resize(360, 800)
+  tab.click(each("Movement", "With drift"))
+  expect shading_label(tab, "[data-floor='21']") == "Unknown"
+
+  // It saturated just after 32 s of the 120.
+  paper = tab.bounding_box(css("[data-floor='21'] .paper"))
+  shading = tab.bounding_box(css("[data-floor='21'] .unknown"))
+  expect (shading.x - paper.x).is_near(paper.width * 32.0 / 120.0, 1.0)
+  expect (shading.x + shading.width).is_near(paper.x + paper.width, 0.1)
+}
+
+test "the shading's label is whole, shorter or left out, at any width and zoom" {
+  set_time_limit(120s)
+  tab = open_tab("/")
+  tab.click("Movement")
+  tab.click("20F–Roof")
+  var seen = Set<Text>()
+  for last_second in [120, 60, 45, 38, 33] {
+    tab.type("Last second", "{last_second}")
+    for width in [320, 360, 440, 500, 600, 768, 1000, 1280] {
+      tab.resize(width, 800)
+      for lane in ["[data-floor='21']", ".lean-lane"] { seen.add(shading_label(tab, lane)) }
+    }
+  }
+
+  expect seen.keys().sorted() == ["", "Unknown", whole_label]
+}
