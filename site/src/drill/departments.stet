@@ -1,0 +1,83 @@
+// How each critical department stands, going by its two spans.
+import ../rules/lean { Limit, Reading, read_span }
+import ../rules/network { Network }
+import ../rules/ranking { Standing, standing }
+import ../rules/tower { Span, floor_name, is_critical, occupant }
+import ./damage { Damage }
+import ./plan { Plan }
+
+// In the panel's order.
+pub table Department | lower: Span | upper: Span {
+  data_center        | 4           | 5
+  settlements        | 6           | 7
+  dealing_room       | 11          | 12
+}
+
+pub fn Department.title(self) -> Str { occupant(@lower) }
+
+pub fn Department.floors(self) -> Text { "{floor_name(@lower)}–{floor_name(@upper + 1)}" }
+
+fn Department.has(self, span: Span) -> Bool { span == @lower or span == @upper }
+
+// A department has every span that bears its name, and no critical span is left out.
+claim every span: Span {
+  Department.all.any(department => department.has(span)) == is_critical(span)
+    and every department: Department {
+      department.has(span) == (occupant(span) == department.title())
+    }
+}
+
+// The further of the two leans, with the labels of both. A span that's estimated or saturated may
+// really have leaned further than the other, even if it reads less.
+pub fn Department.furthest(self, network: Network) -> Reading {
+  spec first = read_span(network, @lower)
+  spec second = read_span(network, @upper)
+  claim result.lean.one_in() == min(first.lean.one_in(), second.lean.one_in())
+  claim result.is_estimate == (first.is_estimate or second.is_estimate)
+  claim result.is_lower_bound == (first.is_lower_bound or second.is_lower_bound)
+
+  (lower, upper) = (read_span(network, @lower), read_span(network, @upper))
+  further = if upper.lean.one_in() < lower.lean.one_in() { upper } else { lower }
+  Reading {
+    ..further,
+    is_estimate: lower.is_estimate or upper.is_estimate,
+    is_lower_bound: lower.is_lower_bound or upper.is_lower_bound,
+  }
+}
+
+// The graver of the two standings, which needn't be that of the span that reads further.
+pub fn Department.standing(self, network: Network, limit: Limit) -> Standing {
+  spec first = standing(read_span(network, @lower), limit)
+  spec second = standing(read_span(network, @upper), limit)
+  claim (result == :over) == (first == :over or second == :over)
+  claim (result == :not_seen_over) == (first == :not_seen_over and second == :not_seen_over)
+
+  // The figure beside it never says otherwise.
+  claim (result == :over) == (@furthest(network).lean.one_in() < limit)
+
+  standings = [@lower, @upper].map(span => standing(read_span(network, span), limit))
+  if standings.has(:over) { return :over }
+  if standings.has(:not_ruled_out) { :not_ruled_out } else { :not_seen_over }
+}
+
+pub fn Department.gravest_report(self, plan: Plan) -> Damage? {
+  claim (result is none) == every visit in plan.visits { not @has(visit.span) }
+  claim if result is some(gravest) {
+    (any visit in plan.visits { @has(visit.span) and visit.damage == gravest })
+      and every visit in plan.visits { not @has(visit.span) or Int(visit.damage) <= Int(gravest) }
+  }
+
+  plan.visits.filter(visit => @has(visit.span)).max_by(visit => Int(visit.damage))?.damage
+}
+
+pub fn Department.visits_text(self, plan: Plan) -> Text {
+  spec has_both = plan.visit_to(@lower) is not none and plan.visit_to(@upper) is not none
+  claim result == match @gravest_report(plan) {
+    none => "Not visited"
+    some(damage) => "{if has_both { 2 } else { 1 }} of 2 visited. {damage.report}"
+  }
+
+  gravest = @gravest_report(plan) else return "Not visited"
+  count = Int(plan.has_visited(@lower)) + Int(plan.has_visited(@upper))
+  "{count} of 2 visited. {gravest.report}"
+}
