@@ -3,6 +3,7 @@ import widgets/dialog
 import widgets/toasts
 import ./state/commands
 import ./state/layout
+import ./views/critical_departments { CriticalDepartments }
 import ./views/decision { Decision }
 import ./views/findings { Findings }
 import ./views/masthead { Masthead }
@@ -20,7 +21,7 @@ view Page() {
         class="summary"
         style.height={if layout.summary_height is some(height) { "{height}px" } else { "auto" }}
       >
-        <Findings/><RhythmCard/>
+        <CriticalDepartments/><Findings/><RhythmCard/>
       </div>
       <div class="workbench"><Sketch/><Traces/></div>
       <div class="planning" id="planning">

@@ -27,6 +27,11 @@ Every floor
 As installed
 Done
 
+// The critical departments
+Critical departments
+Not visited
+# of # visited.
+
 // The findings and the rhythm
 # spans read over #
 # spans read over # (# estimated)

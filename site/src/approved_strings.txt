@@ -26,8 +26,6 @@ The start or the end of the record has no clear sway.
 Each sway is now #% shorter
 A quake doesn't stiffen a tower, so check the sensors.
 a fitted period is finite
-Not visited
-# of 2 visited. #
 
 // Pieces of the tour's phrases
 #F
