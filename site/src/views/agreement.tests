@@ -157,6 +157,14 @@ fn Session.go_on(edit self) {
   }
 }
 
+fn Session.check_departments(self) {
+  expect texts(@tab, ".departments li") == [
+    @model.department_line("Data center (4F–6F)", [4, 5], @visited()),
+    @model.department_line("Settlements (6F–8F)", [6, 7], @visited()),
+    @model.department_line("Dealing room (11F–13F)", [11, 12], @visited()),
+  ]
+}
+
 fn Session.check_findings(self) {
   (over, in_doubt) = (@model.rows_that_are(:over), @model.rows_that_are(:not_ruled_out))
   expect texts(@tab, ".findings h2") == [@model.headline()]
@@ -309,6 +317,7 @@ fn Session.check_shaking(self) {
 }
 
 fn Session.check(self) {
+  @check_departments()
   @check_findings()
   @check_table()
   @check_bars()

@@ -1,5 +1,5 @@
 import test_tabs { BrowserTab, css, open_tab }
-import ./steps { enter_limit, fit_best_sensors, send_teams, texts }
+import ./steps { enter, enter_limit, fit_best_sensors, send_teams, texts }
 
 with test_tabs
 
@@ -78,6 +78,19 @@ test "the standings follow the limit, and the figures don't" {
   expect standings(tab) == [in_doubt, in_doubt, over] and figures(tab) == opening_figures
   enter_limit(tab, "250")
   expect standings(tab) == [over, over, over] and figures(tab) == opening_figures
+}
+
+test "the span that reads less still gives the line its label, and its doubt" {
+  (number, lower, upper, line) = each(
+    ("28", "1/298", "1/350 est.", "1/298 est. Can't be ruled out"),
+    ("25", "1/119", "≥ 1/352 est.", "≥ 1/119 est. Over the limit"),
+    ("31", "≥ 1/469", "1/138 est.", "≥ 1/138 est. Over the limit"),
+  )
+
+  tab = open_tab("/")
+  enter(tab, "Drill no.", number)
+  expect [11, 12].flat_map(span => texts(tab, ".peak[data-span='{span}']")) == [lower, upper]
+  expect texts(tab, ".departments li")[2] == "Dealing room (11F–13F) {line} Not visited"
 }
 
 test "the mildest report is given in full, and the panel fits a phone or any wider window" {

@@ -174,3 +174,19 @@ pub fn Row.tag(self) -> Str {
 
 // How a list of spans begins this one's line.
 pub fn Row.title(self) -> Text { "{@name()} {occupant(@span)}{@tag()}" }
+
+// A department's line, given its two spans and all the spans that have a report.
+pub fn Model.department_line(self, title: Str, spans: [Int], visited: [Row]) -> Text {
+  // The ranking has the further one first.
+  rows = @rows.filter(row => spans.has(row.span))
+  bound = if rows.any(row => row.is_lower_bound()) { "≥ " } else { "" }
+  estimate = if rows.any(row => row.is_estimate()) { " est." } else { "" }
+  verdict = Verdict.all.first_where(it => rows.any(row => @verdict(row) == it)) else panic("none")
+  reported = visited.filter(row => spans.has(row.span))
+  visits = match reported.max_by(row => row.true_lean) {
+    none => "Not visited"
+    some(worst) => "{reported.size} of 2 visited. {worst.report()}"
+  }
+
+  "{title} {bound}1/{rows[0].one_in()}{estimate} {verdict.label} {visits}"
+}
