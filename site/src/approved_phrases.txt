@@ -163,6 +163,8 @@ It's Severe over #, Heavy over #, Moderate over # and Light over #. Otherwise th
 A report changes no figure, rank or standing.
 The report is graver than the span's present figure would give, even if that figure is an estimate or a lower bound.
 The Data center, Settlements and Dealing room spans, which come first among those still to visit.
+Each line takes the further lean, the graver standing and the graver report of its two spans.
+Its figure has est. or ≥ if either span's does, since that span may really have leaned further.
 Rhythm:
 The time that the tower itself takes for one sway. Each dot is fitted to ten seconds, and is left out where the fit is poor or a sensor saturated.
 Gal:

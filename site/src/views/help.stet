@@ -41,6 +41,11 @@ pub view Help(on.close) {
       <Term name="Critical">
         "The Data center, Settlements and Dealing room spans, which come first among those still to visit."
       </Term>
+      <Term name="Critical departments">
+        "Each line takes the further lean, the graver standing and the graver report of its two "
+        "spans. Its figure has est. or ≥ if either span's does, since that span may really have "
+        "leaned further."
+      </Term>
       <Term name="Rhythm">
         "The time that the tower itself takes for one sway. Each dot is fitted to ten seconds, "
         "and is left out where the fit is poor or a sensor saturated."

@@ -25,3 +25,9 @@ test "Help explains the reports" {
     expect tab.has_text(css("dialog"), sentence)
   }
 }
+
+test "Help says why a department's figure can have a label that its furthest span lacks" {
+  tab = open_tab("/")
+  tab.click("Help")
+  expect tab.has_text(css("dialog"), "Its figure has est. or ≥ if either span's does")
+}
