@@ -1,8 +1,8 @@
 // How each critical department stands, going by its two spans.
 import ../rules/lean { Limit, Reading, read_span }
 import ../rules/network { Network }
-import ../rules/ranking { Standing, standing }
-import ../rules/tower { Span, floor_name, is_critical, occupant }
+import ../rules/ranking { Standing, rank, spans_that_are, standing }
+import ../rules/tower { Floor, Span, floor_name, is_critical, occupant }
 import ./damage { Damage }
 import ./plan { Plan }
 
@@ -60,6 +60,36 @@ pub fn Department.standing(self, network: Network, limit: Limit) -> Standing {
   if standings.has(:not_ruled_out) { :not_ruled_out } else { :not_seen_over }
 }
 
+// The harm to avoid is a line that looks better than the findings do. A department with a span on
+// either list is never "Not seen over".
+pub proof fn no_listed_span_is_played_down(
+  department: Department,
+  network: Network,
+  limit: Limit,
+  listed: Reading,
+) {
+  spec is_over = spans_that_are(:over, rank(network), limit).has(listed)
+  spec is_in_doubt = spans_that_are(:not_ruled_out, rank(network), limit).has(listed)
+
+  require occupant(listed.span) == department.title()
+
+  claim if is_over { department.standing(network, limit) == :over }
+  claim if is_in_doubt { department.standing(network, limit) != :not_seen_over }
+}
+
+// Another is a figure that passes for measured when part of the department wasn't. One with no
+// label has a sensor on all three floors, and none of them saturated.
+pub proof fn a_bare_figure_saw_everything(department: Department, network: Network, floor: Floor) {
+  spec figure = department.furthest(network)
+
+  require department.lower <= floor <= department.upper + 1
+  require not figure.is_estimate and not figure.is_lower_bound
+
+  claim any recording in network.recordings {
+    recording.floor == floor and not recording.is_saturated()
+  }
+}
+
 pub fn Department.gravest_report(self, plan: Plan) -> Damage? {
   claim (result is none) == every visit in plan.visits { not @has(visit.span) }
   claim if result is some(gravest) {
@@ -80,4 +110,22 @@ pub fn Department.visits_text(self, plan: Plan) -> Text {
   gravest = @gravest_report(plan) else return "Not visited"
   count = Int(plan.has_visited(@lower)) + Int(plan.has_visited(@upper))
   "{count} of 2 visited. {gravest.report}"
+}
+
+// The last is bad news that gets lost. A round only adds to the visits, as `Plan.send` claims, and
+// that never makes a department's report milder or takes it away.
+pub proof fn no_report_gets_milder(department: Department, earlier: Plan, later: Plan) {
+  require earlier.visits.size <= later.visits.size
+  require later.visits[..earlier.visits.size] == earlier.visits
+
+  claim if department.gravest_report(earlier) is some(before) {
+    department.gravest_report(later) is some(after) and Int(after) >= Int(before)
+  }
+}
+
+// A tick and the answer leave the visits alone, and so what's said of them.
+pub proof fn only_visits_count(department: Department, first: Plan, second: Plan) {
+  require first.visits == second.visits
+
+  claim department.visits_text(first) == department.visits_text(second)
 }
