@@ -36,7 +36,7 @@ The panel at the top has one line each for the Data center (4F–6F), Settlement
 
 ## The rules that it keeps
 
-A span is the story between two neighboring floors. The proofs are about the functions in site/src/rules, and in plan.stet, damage.stet and waiting.stet in site/src/drill. They assume that those return. **They begin at each sensor's movement and the simulation's true leans, and end at the lists and figures that the views are given.** That the movement is true to the tower, and that the page draws those answers, is only tested.
+A span is the story between two neighboring floors. The proofs are about the functions in site/src/rules, and in plan.stet, damage.stet, waiting.stet and departments.stet in site/src/drill. They assume that those return. **They begin at each sensor's movement and the simulation's true leans, and end at the lists and figures that the views are given.** That the movement is true to the tower, and that the page draws those answers, is only tested.
 
 | Rule | Proved | Only tested |
 |-|-|-|
@@ -49,13 +49,15 @@ A span is the story between two neighboring floors. The proofs are about the fun
 | A report goes by the true lean | Its grade is the first row that the span's true peak is over. It's worse than it read just when it's graver than the row for the figure's N. | Each grade's words, and that the log compares a report with its own span's figure. |
 | Until the answer is shown, the page tells only the records and the reports | A round leaves the same plan in any two towers that have the same damage where the teams went. The compiler also keeps the page's other modules from reading the drill's truth, which package.stet allows to the rounds and the debrief. | That the debrief is drawn only once the answer is shown, and never for the next drill. |
 | A listed span has a report or is still to visit, and never both | A span is still to visit just when it's over the limit or can't be ruled out, and has no report. The critical ones come first, and each group keeps the ranking's order. A span is critical just when it's the Data center, Settlements or the Dealing room. | The count, the figures and the "Critical" tags on the page. |
+| A department's line goes by both its spans | A department has just the spans that bear its name. Its figure is the further of their two, and is an estimate or a lower bound just when either is. One that's neither has an unsaturated sensor on all three floors. It's "Over the limit" just when either span is, which is just when its figure is over, and "Not seen over" just when both spans are. | The lines' order and floors. That they follow the present drill, limit, sensors and rounds, change nothing else on the page, and fit a phone. |
+| A department's report never gets milder | A line says "Not visited" just when neither span has a report, and otherwise counts those that do and gives the gravest. That goes by the reports alone, so a tick or the answer doesn't change it. More reports never make it milder, and a round only adds reports. | That the page keeps the reports for the whole drill, and clears them for the next. |
 | The page never declares the building or any floor safe, to the eye or to a screen reader | Nothing. | A tour of the page, with Help, Sensors, every kind of report, the debrief and the mildest findings, always finds the caution, and no phrase that isn't in site/src/approved_phrases.txt. Every string in the source, the style sheets and index.html is made of those phrases, or is in approved_strings.txt beside it. That covers the page's own labels for screen readers, and wording that no drill brings up. It doesn't cover pictures, or, outside the tour's visible text, the words of Stet's widgets and those that code builds from names or from other approved strings. |
 
 It's also proved that a sensor's peak shaking is its largest sample in the time that's asked for, that its figure is that sample in gal, and that the hardest shaken floors are those with the highest peak. The zoom stays inside the record, and pointing at the traces picks an instant that's in sight. A sway that's timed is within five seconds of the playhead, and is called far from the rhythm just when it's beyond that 90% or 110%, and never when the rhythm couldn't be compared. Rounding those periods, and showing the notice, are only tested. A tick changes no other span. The debrief's overlooked spans are just those that really went over and didn't read as over, and those that it calls never visited are just the ones that really went over and have no report. Their order is only tested.
 
 The simulation, the rhythm and its scale, the sketch, finding a sway's crests, the gestures and the rest of the debrief are only tested. That a record has 6,000 samples, and that the sensors run in order from the basement to the roof, is checked at run time wherever the compiler can't prove it.
 
-**The page is held to a plain model** (views/model.tests) in twelve sessions of drawn drills and rounds. The sensors and the limit change before the rounds, after them, and once the answer is shown. Each step reads back the findings, the table, the bars, the stories' colors, the lean's trace, the peaks of shaking, the log, the marks, "Still to visit" and the debrief. The sessions come from fixed seeds, and don't zoom, move the cursors or leave a drill that's under way, which other tests do in one drill.
+**The page is held to a plain model** (views/model.tests) in twelve sessions of drawn drills and rounds. The sensors and the limit change before the rounds, after them, and once the answer is shown. Each step reads back the departments' lines, the findings, the table, the bars, the stories' colors, the lean's trace, the peaks of shaking, the log, the marks, "Still to visit" and the debrief. The sessions come from fixed seeds, and don't zoom, move the cursors or leave a drill that's under way, which other tests do in one drill.
 
 ## How close the readings are
 
@@ -71,13 +73,14 @@ This is tested against the simulation's own answer, and not proved. `stet test` 
 ## Decisions and limits
 
 - **A saturated sensor's movement stops where it saturates.** Integrating a clipped record can give too much as easily as too little, so going on wouldn't give a lower bound. The bound can therefore be far below the true peak.
-- **The shading after a sensor saturated is labeled whole or not at all.** Where "Unknown after the sensor saturated" has no room, it says "Unknown", and where that has none, nothing.
+- **The shading after a sensor saturated never has its label cut off.** Where "Unknown after the sensor saturated" has no room, it says "Unknown", and where that has none, nothing. That's tested from 320 to 1,280 px, at five zooms.
 - **An estimate is the average between two sensors,** so the spans between them share a figure and a rank. Any one of them may have taken the whole shift, so an estimate of 1/799 over four stories can't be ruled out at a limit of 1/200.
 - **A figure with "≥" is the reading until a sensor saturated, with no error taken off.** On an estimate it bounds only the average, as its basis and Help say. In Under Tokyo 685, 12F–13F reads "≥ 1/117 est." and really leaned 1/170. A measured one has the same error as any other reading.
 - **A saturated span ranks by its figure,** though that can put the span that really leaned furthest below tenth place, as in Under Tokyo 8. In 400 Under Tokyo drills, ranking saturated spans first cut the top three's reach from 1.6 of the worst three to about 1.1.
 - **The headline says what the records read,** as in "12 spans read over 1/200 (11 estimated), and 7 more can't be ruled out". An estimate that's also a lower bound counts as estimated. Spans that are only in doubt aren't split into measured and estimated, there or in "4 spans may have leaned past 1/200".
 - **"Can't be ruled out" takes every span that may really be over,** since a missed span costs more than a wasted visit. That puts a few spans in doubt in half of the Off Ibaraki drills, where none is over.
 - **A span that reads just under the limit can't be ruled out,** since a reading can be low by 8% plus 0.33 mm. At a limit of 1/200, that's a measured 4 m story that reads from 1/200 to 1/221. The debrief names the spans that really went over and didn't read so.
+- **A department's figure can have a label that its furthest span lacks.** In Under Tokyo 25, 11F–12F is measured at 1/119 and 12F–13F reads "≥ 1/352 est.", so the Dealing room is "≥ 1/119 est." A bare "1/119" would pass for the whole department's measured peak, though its other span may have leaned further. For the same reason, the standing can come from the span that reads less.
 - **A lean that equals the limit isn't over it.** The N of 1/N is rounded down, so the figure always agrees with the list.
 - **The rhythm** is fitted to ten seconds of the roof's and the basement's records at a time. It has gaps where the fit is poor, as it often is when the main shaking begins, or a sensor saturated. "Before" and "after" are the medians of the first and last 20 seconds, and a change that rounds to under 3% isn't called one.
 - **The rhythm's scale** marks two periods, in whole tenths of a second, which take in every dot. They're at least 0.3 s apart, so that noise doesn't look like a change.
@@ -93,4 +96,4 @@ This is tested against the simulation's own answer, and not proved. `stet test` 
 
 In site/src, `rules/` analyzes records, `drill/` makes them up and holds the answer and the rounds, `state/` has the page's vars, and `views/` draws them.
 
-The page uses Stet's look, data_table, gestures, range_slider, tabs, dialog, toasts, shortcuts and icons. It leaves out zoomable, which scales a picture both ways, where the traces zoom only in time and are plotted afresh. It leaves out panes, since the sketch has a fixed shape and the page scrolls, and tooltips, since the terms are explained in Help, where a finger can reach them too.
+The page uses Stet's look, data_table, gestures, range_slider, tabs, dialog, toasts, shortcuts and icons. It leaves out zoomable, which scales a picture both ways, where the traces zoom only in time and are plotted afresh. It leaves out panes, since the sketch has a fixed shape and the page scrolls, and tooltips, since the terms are explained in Help, where a finger can reach them too. The critical departments are a plain list and not a data_table, since their three lines have a fixed order and no headings.
