@@ -61,7 +61,7 @@ pub fn Department.standing(self, network: Network, limit: Limit) -> Standing {
 }
 
 // The harm to avoid is a line that looks better than the findings do. A department with a span on
-// either list is never "Not seen over".
+// either list stands at least as badly as that span.
 pub proof fn no_listed_span_is_played_down(
   department: Department,
   network: Network,
