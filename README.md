@@ -36,26 +36,32 @@ The panel at the top has one line each for the Data center (4F–6F), Settlement
 
 ## The rules that it keeps
 
-A span is the story between two neighboring floors. The proofs are about the functions in site/src/rules, and in plan.stet, damage.stet, waiting.stet and departments.stet in site/src/drill. They assume that those return. **They begin at each sensor's movement and the simulation's true leans, and end at the lists and figures that the views are given.** That the movement is true to the tower, and that the page draws those answers, is only tested.
+A span is the story between two neighboring floors. **The proofs begin at each sensor's movement and the simulation's true leans, and end at the lists and figures that are handed to the screen.** So for every rule below, two things are only tested: that the movement is true to the tower (see "How close the readings are"), and that the page shows the right answer in the right place, for the present drill, limit, sensors and rounds. A proof also says nothing about a calculation that crashes or never ends.
 
-| Rule | Proved | Only tested |
+| Rule | Proved | Also only tested |
 |-|-|-|
-| Lean comes from two floors at the same instant | Each lean is the difference between the movements of the nearest sensors below and above at one instant, over the height between them. A span's peak is the largest of those, and its figure 1/N is that peak, with N rounded down. | Deriving movement without drift. See "How close the readings are". |
-| A span without its own sensors is an estimate | A reading is an estimate just when its floor or its ceiling has no sensor. Its figure ends in "est.", and its basis begins with "Estimate", just when it is one. | The hollow bars, and that each view shows the figure with its label. |
-| A saturated reading is a lower bound | A lean is labeled a lower bound just when one of its two sensors saturated, and a peak of shaking just when it covers a saturated sample. A figure begins with "≥" just when it's a lower bound, and its basis ends in "bound on the average" just when it's also an estimate. A recording has no movement from its first saturated sample on. | That such a lean doesn't overstate the true one, or for an estimate the true average, by more than the error below. The bars' arrows. |
-| Every span over the limit is listed | A span is listed as over just when the sensors around it were out of line by more than the limit, at some instant before either saturated. Any other is "Can't be ruled out" just when one of them saturated, or their furthest shift, with the most that it can read low by, would put that one story over. The ranking has all 21 spans, placed in the order of their figures. | Reading the limit that's typed, for every limit. That no shift reads lower than is allowed for, so that a span that really went over is always on one of the two lists. |
-| The headline agrees with the lists, and never counts an estimate as over without saying so | It begins with the number of spans that read over the limit, or else the number in doubt. If any are over, it says how many of those are estimates, saturated or not, and how many more can't be ruled out. | That it says nothing else, and leaves out a count of none. |
-| A drill has up to four rounds, which can't be undone | At most three spans are ticked. An unticked span can be ticked just when a team is free, it's unvisited, a round is left and the answer is hidden. Sending clears the ticks, keeps the earlier reports, and adds one for each ticked span at 30 min times the round's number. No span has two, and they're in order of time and then of span. The answer can be shown just when a round has been sent, and leaves no ticks. | The buttons, the log and the marks. Asking before another drill, and keeping the rounds when the limit or the sensors change. That the log is marked up to be announced, though no real screen reader has been tried. |
-| A report goes by the true lean | Its grade is the first row that the span's true peak is over. It's worse than it read just when it's graver than the row for the figure's N. | Each grade's words, and that the log compares a report with its own span's figure. |
-| Until the answer is shown, the page tells only the records and the reports | A round leaves the same plan in any two towers that have the same damage where the teams went. The compiler also keeps the page's other modules from reading the drill's truth, which package.stet allows to the rounds and the debrief. | That the debrief is drawn only once the answer is shown, and never for the next drill. |
-| A listed span has a report or is still to visit, and never both | A span is still to visit just when it's over the limit or can't be ruled out, and has no report. The critical ones come first, and each group keeps the ranking's order. A span is critical just when it's the Data center, Settlements or the Dealing room. | The count, the figures and the "Critical" tags on the page. |
-| A department's line goes by both its spans | A department has just the spans that bear its name. Its figure is the further of their two, and is an estimate or a lower bound just when either is. One that's neither has an unsaturated sensor on all three floors. It's "Over the limit" just when either span is, which is just when its figure is over, and "Not seen over" just when both spans are. | The lines' order and floors. That they follow the present drill, limit, sensors and rounds, change nothing else on the page, and fit a phone. |
-| A department's report never gets milder | A line says "Not visited" just when neither span has a report, and otherwise counts those that do and gives the gravest. That goes by the reports alone, so a tick or the answer doesn't change it. More reports never make it milder, and a round only adds reports. | That the page keeps the reports for the whole drill, and clears them for the next. |
+| Lean comes from two floors at the same instant | A lean is how far the nearest sensors below and above were out of line at one instant, over the height between them. A span's figure, 1/N, is its largest lean, with N rounded down. | |
+| A span without its own sensors is an estimate | A span is labeled "est." and "Estimate" just when its floor or its ceiling has no sensor. | |
+| A saturated reading is a lower bound | A lean is labeled "≥" just when one of its two sensors saturated, and counts only the time before that. On an estimate, it's called a bound on the average. A peak of shaking is labeled "≥" just when it covers a saturated sample. | That the true lean, or for an estimate the true average, is at least that figure, less the error given below. |
+| Every span over the limit is listed | A span is listed as over just when its sensors read over the limit before either saturated. Any other is "Can't be ruled out" just when a sensor saturated, or the span would be over if it took their whole shift and that had read low by 8% plus 0.33 mm. The ranking has all 21 spans, in the order of their figures. | That a span which really went over is always on one of the two lists. Reading the limit that's typed. |
+| The headline agrees with the lists, and owns up to estimates | It begins with the number of spans that read over the limit, or else the number in doubt. If any are over, it says how many of those are estimates, and how many more can't be ruled out. | That it says nothing else, and leaves out a count of none. |
+| A drill has up to four rounds, which can't be undone | A span can be ticked just when one of the three teams is free, it's unvisited, a round is left and the answer is hidden. Sending keeps the earlier reports, adds one for each tick at that round's time, and clears the ticks. Reports are in order of time and then of span, and no span has two. The answer can be shown just when a round has been sent, and drops any ticks. | That the reports last for the whole drill and are cleared for the next, and that changing the drill asks first. That the log is marked up to be announced, though no real screen reader has been tried. |
+| A report goes by the true lean | Its grade is the gravest one whose threshold the span's true peak is over. It's "Worse than it read" just when the figure would get a milder grade. | Each grade's words. |
+| Until the answer is shown, the page tells only the records and the reports | A round's reports hold nothing of the truth but the grade of each visited span. The compiler also lets just three parts of the page read the truth: the drill's state, the rounds and the debrief. | That those three don't pass it on. That the debrief appears only once the answer is shown, and never for the next drill. |
+| A listed span has a report or is still to visit, and never both | A span is still to visit just when it's over the limit or can't be ruled out, and has no report. Those of the Data center, Settlements and the Dealing room come first, and each group keeps the ranking's order. | |
+| A department's line goes by both its spans | Its figure is the further of its two spans' figures, and its standing is the graver of theirs. It's "Over the limit" just when that figure is over. The figure is labeled "est." or "≥" just when either span's is, so one with no label had a sensor on all three floors, and none saturated. With both labels it needn't be a bound on the department, which may have leaned less. | The lines' order and floors, and that they change nothing else on the page. That they fit a phone's width, though not with a touch screen. |
+| A department's report never gets milder | A line says "Not visited" just when neither span has a report, and otherwise counts the reports and gives the gravest. A later round never makes that milder, and a tick or the answer doesn't change it. | |
 | The page never declares the building or any floor safe, to the eye or to a screen reader | Nothing. | A tour of the page, with Help, Sensors, every kind of report, the debrief and the mildest findings, always finds the caution, and no phrase that isn't in site/src/approved_phrases.txt. Every string in the source, the style sheets and index.html is made of those phrases, or is in approved_strings.txt beside it. That covers the page's own labels for screen readers, and wording that no drill brings up. It doesn't cover pictures, or, outside the tour's visible text, the words of Stet's widgets and those that code builds from names or from other approved strings. |
 
-It's also proved that a sensor's peak shaking is its largest sample in the time that's asked for, that its figure is that sample in gal, and that the hardest shaken floors are those with the highest peak. The zoom stays inside the record, and pointing at the traces picks an instant that's in sight. A sway that's timed is within five seconds of the playhead, and is called far from the rhythm just when it's beyond that 90% or 110%, and never when the rhythm couldn't be compared. Rounding those periods, and showing the notice, are only tested. A tick changes no other span. The debrief's overlooked spans are just those that really went over and didn't read as over, and those that it calls never visited are just the ones that really went over and have no report. Their order is only tested.
+These smaller rules are proved too:
 
-The simulation, the rhythm and its scale, the sketch, finding a sway's crests, the gestures and the rest of the debrief are only tested. That a record has 6,000 samples, and that the sensors run in order from the basement to the roof, is checked at run time wherever the compiler can't prove it.
+- A sensor's peak shaking is its largest sample between the cursors, given in gal. The hardest shaken floors are those with the highest peak.
+- The zoom stays inside the record, and pointing at the traces picks an instant that's in sight.
+- If a sway is timed, it's within five seconds of the playhead. It's called far from the rhythm just when it's beyond the 90% or 110% of "Using it", and never when the rhythm couldn't be compared. Finding a sway at all, and rounding the periods, are only tested.
+- Ticking one span changes no other.
+- The debrief lists just the spans that really went over and didn't read as over, and just those that really went over and have no report. Their order is only tested.
+
+The simulation, the rhythm and its scale, the sketch, the gestures and the rest of the debrief are only tested. That a record has 6,000 samples, and that the sensors run in order from the basement to the roof, is checked at run time wherever the compiler can't prove it. The proofs are in site/src/rules, and in plan.stet, damage.stet, waiting.stet and departments.stet in site/src/drill.
 
 **The page is held to a plain model** (views/model.tests) in twelve sessions of drawn drills and rounds. The sensors and the limit change before the rounds, after them, and once the answer is shown. Each step reads back the departments' lines, the findings, the table, the bars, the stories' colors, the lean's trace, the peaks of shaking, the log, the marks, "Still to visit" and the debrief. The sessions come from fixed seeds, and don't zoom, move the cursors or leave a drill that's under way, which other tests do in one drill.
 
