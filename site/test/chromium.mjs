@@ -67,7 +67,21 @@ export async function withChromium(steps) {
       await sleep(100);
     }
 
-    return { send, inPage };
+    // Clicks the control that has this label, or types in it.
+    const use = (label, text) => inPage(async (label, text) => {
+      const control = [...document.querySelectorAll("button, input")].find((it) =>
+        [it.ariaLabel, it.textContent, it.labels[0]?.textContent].some((name) => name?.trim() === label));
+      if (text === null) {
+        control.click();
+      } else {
+        control.value = text;
+        for (const name of ["input", "change"]) control.dispatchEvent(new Event(name, { bubbles: true }));
+      }
+
+      await new Promise((done) => requestAnimationFrame(() => requestAnimationFrame(done)));
+    }, label, text);
+
+    return { send, inPage, use };
   }
 
   try {
