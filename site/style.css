@@ -54,3 +54,7 @@ input:invalid { outline: 2px solid var(--over) }
   main { padding-inline: 8px }
   .panel { padding-inline: 10px }
 }
+
+/* Without background graphics, a browser paints every background white. That would blank the traces
+   between the cursors, and lose the playhead and the key. Only the paper's tint can be spared. */
+body > * { print-color-adjust: exact }
