@@ -4,10 +4,11 @@
 import assert from "node:assert/strict";
 import test from "node:test";
 import { withChromium } from "./chromium.mjs";
-import { INK, print, wholeTraces } from "./printout.mjs";
+import { INK, legibleText, print, wholeTraces } from "./printout.mjs";
 
 const CURSOR = "#0b7569";
 const PLAYHEAD = "#15171a";
+const STANDINGS = ["#c2361c", "#946000", "#566988"];
 const PAPERS = ["#ffffff", "#fffdf8", "#f3efe6"];
 const SETTINGS = [false, true].flatMap((landscape) => [false, true].map((printBackground) => ({ landscape, printBackground })));
 const FLOORS = ["B1", ...Array.from({ length: 20 }, (_, below) => `${below + 1}F`), "Roof"];
@@ -45,6 +46,30 @@ function painted(marks) {
     `${text ?? color} on sheet ${sheet} at ${box.left.toFixed()}, ${box.top.toFixed()}`);
 }
 
+function assertHas(marks, phrases) {
+  const text = legibleText(marks);
+  assert.deepEqual(phrases.filter((phrase) => !text.includes(phrase.replaceAll(" ", ""))), []);
+}
+
+// The opening drill's sketch. Its figures are painted in the ranking's order.
+function assertHasSketch(marks) {
+  const figures = [
+    ["1/144 est.", 3], ["1/152", 1], ["1/177 est.", 4], ["1/187 est.", 4], ["1/223 est.", 5], ["1/382", 1],
+    ["≥ 1/497 est.", 2], ["1/968", 1],
+  ];
+  assertHas(marks, [
+    `The tower at 32.50 s Sway drawn ×19 ${figures.map(([figure, count]) => figure.repeat(count)).join("")}`,
+    FLOORS.join(""),
+    "Sensor Saturated Measured Estimate (est.) ≥ Lower bound",
+  ]);
+
+  // The bars are the rectangles that begin at the same place as one that's "Not seen over".
+  const { left } = marks.find(({ color }) => color === STANDINGS[2]).box;
+  const isBar = ({ color, isOpaque, points, box }) =>
+    STANDINGS.includes(color) && isOpaque !== undefined && points.length === 2 && Math.abs(box.left - left) < 0.1;
+  assert.equal(marks.filter((mark) => isBar(mark) && mark.hidden.length === 0).length, 21);
+}
+
 await withChromium(async (openTab) => {
   for (const settings of SETTINGS) {
     await test(`the opening page has its traces, cursors and playhead, with ${JSON.stringify(settings)}`, async () => {
@@ -68,7 +93,37 @@ await withChromium(async (openTab) => {
       assert.deepEqual(dots.hidden, []);
       assert.ok(dots.points.filter(([x]) => secondsAt(x) > 20 && secondsAt(x) < 80).length > 60);
     });
+
+    await test(`the opening page has the whole sketch, with ${JSON.stringify(settings)}`, async () => {
+      assertHasSketch(await print(await openTab(), settings));
+    });
   }
+
+  await test("a finished drill has its marks, its shading, the log, the debrief and the caution", async () => {
+    const tab = await openTab();
+    for (const label of ["Send a team to 5F–6F", "Send a team to 9F–10F", "Send teams", "Show what really happened", "Movement"]) {
+      await tab.use(label);
+    }
+
+    const marks = await print(tab, { landscape: false, printBackground: false });
+    assertHasSketch(marks);
+    assertHas(marks, [
+      "Peak Heavy Moderate B1",
+      "Unknown after the sensor saturated",
+      "5F–6F Data center Critical 30 min Heavy: doors jammed",
+      "9F–10F Call center 30 min Moderate: walls cracked",
+      "You reached 1 of the 3 that leaned furthest",
+      "The weak story is 5F–6F.",
+      "How far the visited spans really leaned 5F–6F Data center Critical 1/139 9F–10F Call center 1/186",
+      "They can't show that the building is safe.",
+    ]);
+
+    // The roof saturated just after 32 s.
+    const [roof, next] = wholeTraces(marks);
+    const shading = marks.find(({ sheet, color, box }) => sheet === roof.sheet && color === "pattern" && box.height > 10);
+    assert.ok(Math.abs(roof.box.width / next.box.width - 32 / 120) < 0.01);
+    assert.ok(Math.abs(shading.box.left - roof.box.right) < 2 && Math.abs(shading.box.right - next.box.right) < 2);
+  });
 
   for (let seed = 0; seed < 12; seed++) {
     const tab = await openTab();

@@ -1,5 +1,5 @@
 // Prints the page on A4, and tells what can be seen on the paper.
-import { readSheets } from "./pdf.mjs";
+import { overlap, readSheets } from "./pdf.mjs";
 
 export const INK = "#1f3a66";
 
@@ -22,4 +22,15 @@ function holds(box, [x, y], slack) {
 // A zoomed trace begins and ends with a sample that's out of sight.
 export function wholeTraces(marks) {
   return marks.filter((mark) => mark.color === INK && mark.lineWidth === 1 && mark.points.length > 20 && mark.hidden.length <= 2);
+}
+
+// The letters that are whole, uncovered and clear of any other, with no spaces.
+export function legibleText(marks) {
+  const letters = marks.filter((mark) => mark.text?.trim() && mark.hidden.length === 0);
+  const collide = (a, b) => {
+    const { width, height } = overlap(a.box, b.box);
+    return a !== b && a.sheet === b.sheet && width > 2.5 && height > 1;
+  };
+
+  return letters.filter((letter) => !letters.some((other) => collide(letter, other))).map(({ text }) => text).join("");
 }
