@@ -4,12 +4,12 @@
 import assert from "node:assert/strict";
 import test from "node:test";
 import { withChromium } from "./chromium.mjs";
-import { INK, legibleText, print, wholeTraces } from "./printout.mjs";
+import { INK, PANEL, coveredPanels, legibleText, missingWords, print, readScreen, wholeTraces } from "./printout.mjs";
 
 const CURSOR = "#0b7569";
 const PLAYHEAD = "#15171a";
 const STANDINGS = ["#c2361c", "#946000", "#566988"];
-const PAPERS = ["#ffffff", "#fffdf8", "#f3efe6"];
+const PAPERS = ["#ffffff", PANEL, "#f3efe6"];
 const SETTINGS = [false, true].flatMap((landscape) => [false, true].map((printBackground) => ({ landscape, printBackground })));
 const FLOORS = ["B1", ...Array.from({ length: 20 }, (_, below) => `${below + 1}F`), "Roof"];
 const SPANS = FLOORS.slice(1).map((ceiling, floor) => `${FLOORS[floor]}–${ceiling}`);
@@ -128,11 +128,19 @@ await withChromium(async (openTab) => {
   for (let seed = 0; seed < 12; seed++) {
     const tab = await openTab();
     await rehearse(tab, seed);
+    const screen = await readScreen(tab);
     for (const landscape of [false, true]) {
       const title = `drawn drill ${seed}, in ${landscape ? "landscape" : "portrait"},`;
       const marks = await print(tab, { landscape, printBackground: false });
       await test(`${title} is the same with background graphics as without`, async () => {
         assert.deepEqual(painted(marks), painted(await print(tab, { landscape, printBackground: true })));
+      });
+
+      await test(`${title} has the screen's words and traces, and no panel over another`, () => {
+        assert.deepEqual(
+          { missing: missingWords(screen, marks), traceCount: wholeTraces(marks).length, covered: coveredPanels(marks).length },
+          { missing: [], traceCount: screen.traceCount, covered: 0 },
+        );
       });
     }
   }

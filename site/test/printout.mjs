@@ -2,6 +2,7 @@
 import { overlap, readSheets } from "./pdf.mjs";
 
 export const INK = "#1f3a66";
+export const PANEL = "#fffdf8";
 
 // Gives every mark, with the number of its `sheet` and those of its points that are `hidden`.
 export async function print(tab, { landscape, printBackground }) {
@@ -33,4 +34,35 @@ export function legibleText(marks) {
   };
 
   return letters.filter((letter) => !letters.some((other) => collide(letter, other))).map(({ text }) => text).join("");
+}
+
+// What a printout has to have: the screen's words, and the number of its traces.
+export function readScreen(tab) {
+  return tab.inPage(() => {
+    const droppedColumns = ".ranking :is(td, th):is(:nth-child(4), :nth-child(6), :nth-child(7), :nth-child(8))";
+    const texts = [...document.querySelectorAll("label input")].map((field) => field.value);
+    const walker = document.createTreeWalker(document.body, NodeFilter.SHOW_TEXT);
+    while (walker.nextNode()) {
+      const { data, parentElement } = walker.currentNode;
+      if (parentElement.getBoundingClientRect().height > 1 && !parentElement.closest(droppedColumns)) texts.push(data);
+    }
+
+    const traces = [...document.querySelectorAll(".lane .ink")].filter((path) => path.getAttribute("d").split(",").length > 21);
+    return { words: texts.join(" ").match(/\S+/g), traceCount: traces.length };
+  });
+}
+
+// Each word has to be on the paper as often as it's on the screen.
+export function missingWords(screen, marks) {
+  const text = legibleText(marks);
+  return [...new Set(screen.words)].filter((word) => text.split(word).length - 1 < screen.words.filter((other) => other === word).length);
+}
+
+// A panel is known by its color, and by being larger than a row of the table.
+export function coveredPanels(marks) {
+  const panels = marks.filter(({ color, box }) => color === PANEL && box.width > 300 && box.height > 90 && box.width < marks[0].box.width - 2);
+  return panels.filter((panel, index) => panels.slice(index + 1).some((later) => {
+    const { width, height } = overlap(panel.box, later.box);
+    return later.sheet === panel.sheet && width > 1 && height > 1;
+  }));
 }
