@@ -58,3 +58,17 @@ input:invalid { outline: 2px solid var(--over) }
 /* Without background graphics, a browser paints every background white. That would blank the traces
    between the cursors, and lose the playhead and the key. Only the paper's tint can be spared. */
 body > * { print-color-adjust: exact }
+
+/* When a sheet's end pushes something down, Chromium doesn't always make room for it in a grid, and
+   the next row then covers it. So whatever stacks up is in plain flow on paper. */
+@media print {
+  main, .rounds { display: block }
+  main > * + *, .rounds > * + * { margin-top: 12px }
+  .panel:not(.ranking, .decision), li { break-inside: avoid }
+  h2, h3 { break-after: avoid }
+}
+
+@media print and (max-width: 980px) {
+  .summary, .workbench, .planning { display: block }
+  :is(.summary, .workbench, .planning) > * + * { margin-top: 12px }
+}

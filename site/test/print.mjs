@@ -51,6 +51,13 @@ function assertHas(marks, phrases) {
   assert.deepEqual(phrases.filter((phrase) => !text.includes(phrase.replaceAll(" ", ""))), []);
 }
 
+function assertShows(marks, screen) {
+  assert.deepEqual(
+    { missing: missingWords(screen, marks), traceCount: wholeTraces(marks).length, covered: coveredPanels(marks).length },
+    { missing: [], traceCount: screen.traceCount, covered: 0 },
+  );
+}
+
 // The opening drill's sketch. Its figures are painted in the ranking's order.
 function assertHasSketch(marks) {
   const figures = [
@@ -125,6 +132,15 @@ await withChromium(async (openTab) => {
     assert.ok(Math.abs(shading.box.left - roof.box.right) < 2 && Math.abs(shading.box.right - next.box.right) < 2);
   });
 
+  await test("the traces are whole wherever a landscape sheet ends in their panel", async () => {
+    const tab = await openTab();
+    for (const label of ["Sensors", "Every floor", "Done"]) await tab.use(label);
+    for (const floor of FLOORS.slice(1, 11)) {
+      assertShows(await print(tab, { landscape: true, printBackground: false }), await readScreen(tab));
+      for (const label of ["Sensors", floor, "Done"]) await tab.use(label);
+    }
+  });
+
   for (let seed = 0; seed < 12; seed++) {
     const tab = await openTab();
     await rehearse(tab, seed);
@@ -137,10 +153,7 @@ await withChromium(async (openTab) => {
       });
 
       await test(`${title} has the screen's words and traces, and no panel over another`, () => {
-        assert.deepEqual(
-          { missing: missingWords(screen, marks), traceCount: wholeTraces(marks).length, covered: coveredPanels(marks).length },
-          { missing: [], traceCount: screen.traceCount, covered: 0 },
-        );
+        assertShows(marks, screen);
       });
     }
   }

@@ -1,5 +1,5 @@
-.lane { display: grid; grid-template-columns: var(--name-width) minmax(0, 1fr) var(--figure-width); flex: 1 0 26px; font-size: 12px }
-.lane.tall { flex: 1.5 0 60px; margin-top: 6px; padding-top: 4px; border-top: 1px solid var(--rule) }
+.lane { --height: 26px; display: grid; grid-template-columns: var(--name-width) minmax(0, 1fr) var(--figure-width); flex: 1 0 var(--height); min-height: var(--height); font-size: 12px; break-inside: avoid }
+.lane.tall { --height: 60px; flex-grow: 1.5; margin-top: 6px; padding-top: 4px; border-top: 1px solid var(--rule) }
 .name, .figure { display: grid; align-content: center; line-height: 1.3; white-space: nowrap }
 .figure { text-align: right }
 .figure.bound { color: var(--saturated); font-weight: 700 }
@@ -12,7 +12,7 @@ path { fill: none; vector-effect: non-scaling-stroke }
 .clipped { stroke: #e5a11c; stroke-width: 3; opacity: .7 }
 .limit { stroke: var(--over); stroke-dasharray: 4 3 }
 .before { stroke: var(--faint-ink); stroke-dasharray: 4 3 }
-.lane.rhythm-lane { flex-basis: 76px }
+.lane.rhythm-lane { --height: 76px }
 .period-mark { position: absolute; right: 0; left: -4px; height: 1px; translate: 0 -50%; background: color-mix(in srgb, var(--ink) 18%, transparent) }
 .period-mark small { position: absolute; right: calc(100% + 3px); line-height: 1; translate: 0 -50%; white-space: nowrap }
 .beats { stroke: var(--ink); stroke-width: 4; stroke-linecap: round }

@@ -8,7 +8,7 @@
   cursor: grab; pointer-events: auto; touch-action: none;
 }
 .first .handle { left: -24px; border-radius: 6px 0 0 6px }
-.measurements { display: flex; flex-wrap: wrap; align-items: center; justify-content: space-between; gap: 8px; margin-top: 6px; padding-top: 8px; border-top: 1px solid var(--rule) }
+.measurements { display: flex; flex-wrap: wrap; align-items: center; justify-content: space-between; gap: 8px; margin-top: 6px; padding-top: 8px; border-top: 1px solid var(--rule); break-inside: avoid }
 dl { display: flex; flex-wrap: wrap; gap: 2px 24px; margin: 0 }
 dl div { display: flex; align-items: baseline; gap: 8px }
 dt { color: var(--muted-foreground); font-size: 12.5px }

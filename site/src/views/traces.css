@@ -6,3 +6,8 @@
 @media (max-width: 600px) {
   .traces { --name-width: 50px; --figure-width: 70px }
 }
+
+/* With many sensors the lanes run on to a second sheet, where a flex box would overlap them. */
+@media print {
+  .traces, .stage, .lanes { display: block }
+}
