@@ -141,6 +141,30 @@ await withChromium(async (openTab) => {
     }
   });
 
+  await test("the shading is explained, though paper's lanes are too narrow for its label", async () => {
+    const tab = await openTab();
+    for (const label of ["Movement", "20F–Roof"]) await tab.use(label);
+    for (const lastSecond of [55, 45, 39, 36]) {
+      await tab.use("Last second", lastSecond);
+      for (const landscape of [false, true]) {
+        const marks = await print(tab, { landscape, printBackground: false });
+        assertHas(marks, ["Unknown after the sensor saturated"]);
+      }
+    }
+  });
+
+  await test("the notices of Time one sway are printed, and cover nothing", async () => {
+    const tab = await openTab();
+    await tab.use("Off Ibaraki");
+    for (let count = 0; count < 3; count++) await tab.use("Time one sway");
+
+    // They stay for as long as one has the focus.
+    await tab.inPage(() => document.querySelector(".toast button").focus());
+    const screen = await readScreen(tab);
+    assert.equal(screen.words.filter((word) => word === "freely,").length, 3);
+    for (const settings of SETTINGS) assertShows(await print(tab, settings), screen);
+  });
+
   for (let seed = 0; seed < 12; seed++) {
     const tab = await openTab();
     await rehearse(tab, seed);
