@@ -13,7 +13,7 @@ A drill for a Japanese bank's contingency planners: after a quake, which floors 
 3. Drag cursors A and B to measure time and peak shaking. "Time one sway" puts them on two crests of the chosen span's lean, if it has a sway within five seconds of the playhead. A notice says when that sway is under 90% of the shorter of the rhythm's "Before" and "After", or over 110% of the longer, going by the figures as shown.
 4. Tick one to three spans in the ranking, press "Send teams", and read their reports. After up to four rounds, see what really happened.
 5. Open Sensors to record the same quake with more sensors, or better ones.
-6. Print the page to keep a drill. It comes out the same with background graphics on or off, apart from the paper's tint. On A4 either way up, the sketch is whole on one sheet, and no panel covers another.
+6. Print the page to keep a drill. It comes out the same with background graphics on or off, apart from the paper's tint. On A4 either way up, the sketch is whole on one sheet, and no panel covers another. Any notices are printed at the top.
 
 ## Rounds and reports
 
@@ -80,7 +80,7 @@ This is tested against the simulation's own answer, and not proved. `stet test` 
 ## Decisions and limits
 
 - **A saturated sensor's movement stops where it saturates.** Integrating a clipped record can give too much as easily as too little, so going on wouldn't give a lower bound. The bound can therefore be far below the true peak.
-- **The shading after a sensor saturated never has its label cut off.** Where "Unknown after the sensor saturated" has no room, it says "Unknown", and where that has none, nothing. That's tested from 320 to 1,280 px, at five zooms.
+- **The shading after a sensor saturated never has its label cut off.** Where "Unknown after the sensor saturated" has no room, it says "Unknown", and where that has none, nothing. That's tested from 320 to 1,280 px, at five zooms. A printout's lanes are narrow, so it has the whole label in a key under them too.
 - **An estimate is the average between two sensors,** so the spans between them share a figure and a rank. Any one of them may have taken the whole shift, so an estimate of 1/799 over four stories can't be ruled out at a limit of 1/200.
 - **A figure with "≥" is the reading until a sensor saturated, with no error taken off.** On an estimate it bounds only the average, as its basis and Help say. In Under Tokyo 685, 12F–13F reads "≥ 1/117 est." and really leaned 1/170. A measured one has the same error as any other reading.
 - **A saturated span ranks by its figure,** though that can put the span that really leaned furthest below tenth place, as in Under Tokyo 8. In 400 Under Tokyo drills, ranking saturated spans first cut the top three's reach from 1.6 of the worst three to about 1.1.

@@ -72,3 +72,11 @@ body > * { print-color-adjust: exact }
   .summary, .workbench, .planning { display: block }
   :is(.summary, .workbench, .planning) > * + * { margin-top: 12px }
 }
+
+/* Stet's look leaves the notices out. They can't be in the flow, so they get room for three at the top. */
+@media print {
+  body:has(.toast):not(:has(dialog[open])) {
+    padding-top: 180px;
+    .toasts { position: absolute !important; display: grid; width: auto; --toasts-inset: 0 0 auto }
+  }
+}

@@ -127,7 +127,7 @@ await withChromium(async (openTab) => {
 
     // The roof saturated just after 32 s.
     const [roof, next] = wholeTraces(marks);
-    const shading = marks.find(({ sheet, color, box }) => sheet === roof.sheet && color === "pattern" && box.height > 10);
+    const shading = marks.find(({ sheet, color, box }) => sheet === roof.sheet && color === "pattern" && box.top > next.box.top && box.height > 10);
     assert.ok(Math.abs(roof.box.width / next.box.width - 32 / 120) < 0.01);
     assert.ok(Math.abs(shading.box.left - roof.box.right) < 2 && Math.abs(shading.box.right - next.box.right) < 2);
   });

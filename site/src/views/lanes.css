@@ -18,9 +18,9 @@ path { fill: none; vector-effect: non-scaling-stroke }
 .beats { stroke: var(--ink); stroke-width: 4; stroke-linecap: round }
 .unknown {
   position: absolute; inset: 2px 0; display: grid; place-content: center; overflow: hidden; container-type: inline-size;
-  background: repeating-linear-gradient(135deg, #e5a11c30 0 3px, transparent 3px 7px);
   color: var(--saturated); font-size: 11px; white-space: nowrap;
 }
+.unknown, .shading-key i { background: repeating-linear-gradient(135deg, #e5a11c30 0 3px, transparent 3px 7px) }
 .unknown > span { padding: 0 6px; background: var(--sheet) }
 
 /* A label that's cut off can read "known", so it's shortened or left out first. These widths leave room for a wide font. */
@@ -30,4 +30,11 @@ path { fill: none; vector-effect: non-scaling-stroke }
 
 @container (max-width: 7em) {
   .unknown > span { display: none }
+}
+
+.shading-key { display: none; align-items: center; gap: 6px; break-inside: avoid }
+.shading-key i { width: 28px; height: 12px }
+
+@media print {
+  :global(.lanes):has(.unknown) + .shading-key { display: flex }
 }

@@ -116,3 +116,8 @@ view Unknown(from: Size) {
     </div>
   }
 }
+
+// Paper's lanes can be too narrow for a label that the screen had room for.
+pub view ShadingKey() {
+  <p class="note shading-key"><i></i>"Unknown after the sensor saturated"</p>
+}

@@ -3,7 +3,7 @@ import widgets/tabs
 import ../rules/trace { Stage }
 import ../rules/wording { amount_text }
 import ../state/replay
-import ./lanes { LeanLane, RhythmLane, SensorLanes }
+import ./lanes { LeanLane, RhythmLane, SensorLanes, ShadingKey }
 import ./measure { Measurements }
 import ./scrubber { Scrubber }
 import ./transport { PlayButtons, ZoomControls }
@@ -35,6 +35,7 @@ pub view Traces() {
         <RhythmLane/>
         <Scrubber/>
       </div>
+      <ShadingKey/>
     </tabs.Panel>
     <Measurements/>
   </section>
