@@ -165,6 +165,16 @@ await withChromium(async (openTab) => {
     for (const settings of SETTINGS) assertShows(await print(tab, settings), screen);
   });
 
+  for (const labels of [["Help"], ["Sensors"], ["Send a team to 5F–6F", "Send teams", "Nankai Trough"]]) {
+    await test(`the dialog that ${labels.at(-1)} opens is printed, and so is the page behind it`, async () => {
+      const tab = await openTab();
+      for (const label of labels) await tab.use(label);
+      await tab.inPage(() => Promise.all(document.getAnimations().map(({ finished }) => finished)));
+      const screen = await readScreen(tab);
+      for (const landscape of [false, true]) assertShows(await print(tab, { landscape, printBackground: false }), screen);
+    });
+  }
+
   for (let seed = 0; seed < 12; seed++) {
     const tab = await openTab();
     await rehearse(tab, seed);
