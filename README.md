@@ -13,7 +13,7 @@ A drill for a Japanese bank's contingency planners: after a quake, which floors 
 3. Drag cursors A and B to measure time and peak shaking. "Time one sway" puts them on two crests of the chosen span's lean, if it has a sway within five seconds of the playhead. A notice says when that sway is under 90% of the shorter of the rhythm's "Before" and "After", or over 110% of the longer, going by the figures as shown.
 4. Tick one to three spans in the ranking, press "Send teams", and read their reports. After up to four rounds, see what really happened.
 5. Open Sensors to record the same quake with more sensors, or better ones.
-6. Print the page to keep a drill. It comes out the same with background graphics on or off, apart from the paper's tint. On A4 either way up, the sketch is whole on one sheet, and no panel covers another. Any notices are printed at the top.
+6. Print the page to keep a drill. It comes out the same with background graphics on or off, apart from the paper's tint. On A4 either way up, the sketch is whole on one sheet, and no panel covers another. Any notices are printed at the top, and an open dialog at the end.
 
 ## Rounds and reports
 

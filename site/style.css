@@ -64,7 +64,7 @@ body > * { print-color-adjust: exact }
 @media print {
   main, .rounds { display: block }
   main > * + *, .rounds > * + * { margin-top: 12px }
-  .panel:not(.ranking, .decision), li { break-inside: avoid }
+  .panel:not(.ranking, .decision), li, tr { break-inside: avoid }
   h2, h3 { break-after: avoid }
 }
 
@@ -75,8 +75,15 @@ body > * { print-color-adjust: exact }
 
 /* Stet's look leaves the notices out. They can't be in the flow, so they get room for three at the top. */
 @media print {
-  body:has(.toast):not(:has(dialog[open])) {
-    padding-top: 180px;
-    .toasts { position: absolute !important; display: grid; width: auto; --toasts-inset: 0 0 auto }
+  body:has(.toast) { padding-top: 180px }
+  .toasts { position: absolute !important; display: grid; width: auto; --toasts-inset: 0 0 auto }
+}
+
+/* Stet's look prints an open dialog in place of the page, so this puts it after the page. */
+@media print {
+  @supports (top: anchor(bottom)) {
+    main { anchor-name: --page }
+    dialog[open] { position-anchor: --page; top: anchor(bottom) }
+    dialog::backdrop { display: none }
   }
 }

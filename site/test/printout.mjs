@@ -48,7 +48,7 @@ export function readScreen(tab) {
     }
 
     const traces = [...document.querySelectorAll(".lane .ink")].filter((path) => path.getAttribute("d").split(",").length > 21);
-    return { words: texts.join(" ").match(/\S+/g), traceCount: traces.length };
+    return { words: texts.join(" ").normalize("NFKC").match(/\S+/g), traceCount: traces.length };
   });
 }
 
