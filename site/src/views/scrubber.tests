@@ -1,5 +1,5 @@
 import random
-import test_tabs { css, open_tab }
+import test_tabs { BrowserTab, css, open_blank_tab, open_tab, wait }
 import ./steps { pixels_across, point_across, seconds_at, texts }
 
 with test_tabs
@@ -136,4 +136,59 @@ test "a drag off the edge of zoomed traces stops there, and leaves them where th
   for fraction in [-0.01, -0.02] { point_across(tab, fraction) }
   expect texts(tab, ".tick")[0] == "31 s"
   expect seconds_at(tab, "Time") == 30.48
+}
+
+fn open_on_touch_screen() -> BrowserTab {
+  tab = open_blank_tab()
+  tab.add_touch_screen()
+  tab.resize(390, 800)
+  tab.visit("/")
+  tab
+}
+
+// Puts a finger on the traces, and takes it through some points, which are in pixels right and down
+// from there. It stays down. Returns whether the page scrolled.
+fn swipe(tab: BrowserTab, second: F64, points: [(F64, F64)]) -> Bool {
+  surface = css("#scrubber")
+  x = pixels_across(tab, second / 120.0)
+  tab.finger_down(surface, x, 200.0)
+  top = tab.bounding_box(surface).y
+  for (right, down) in points {
+    scrolled = tab.bounding_box(surface).y - top
+    tab.finger_move(surface, x + right, 200.0 + down - scrolled)
+  }
+
+  tab.bounding_box(surface).y != top
+}
+
+test "a swipe that scrolls the page leaves the tower where it is, or lets it play on" {
+  end = each((0.0, -160.0), (0.0, 160.0), (12.0, -160.0))
+  tab = open_on_touch_screen()
+  expect swipe(tab, 102.0, [end])
+  tab.finger_up()
+  expect texts(tab, ".sketch h2") == ["The tower at 32.50 s"]
+
+  tab.tap("Play")
+  expect swipe(tab, 102.0, [end])
+  tab.finger_up()
+  wait(1s)
+  expect tab.is_visible("Pause") and 33.0 < seconds_at(tab, "Time") < 35.0
+}
+
+test "on a touch screen a tap moves the tower, a sideways drag leads it, and a pinch only zooms" {
+  tab = open_on_touch_screen()
+  surface = css("#scrubber")
+  _ = swipe(tab, 102.0, [])
+  tab.finger_up()
+  expect seconds_at(tab, "Time").is_near(102.0, 0.02)
+
+  expect not swipe(tab, 102.0, [(pixels_across(tab, -42.0 / 120.0), 0.0)])
+  expect seconds_at(tab, "Time").is_near(60.0, 0.02)
+  tab.finger_up()
+  tab.finger_down(surface, pixels_across(tab, 0.4), 100.0)
+  tab.finger_down(surface, pixels_across(tab, 0.6), 100.0, finger: 2)
+  tab.finger_move(surface, pixels_across(tab, 0.8), 100.0, finger: 2)
+  for finger in [1, 2] { tab.finger_up(finger: finger) }
+  expect texts(tab, ".tick") == ["30 s", "40 s", "50 s", "60 s", "70 s", "80 s"]
+  expect seconds_at(tab, "Time").is_near(60.0, 0.02)
 }
