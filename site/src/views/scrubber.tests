@@ -1,3 +1,4 @@
+import math { tau }
 import random
 import test_tabs { BrowserTab, css, open_blank_tab, open_tab, wait }
 import ./steps { pixels_across, point_across, seconds_at, texts }
@@ -148,9 +149,9 @@ fn open_on_touch_screen() -> BrowserTab {
 
 // Puts a finger on the traces, and takes it through some points, which are in pixels right and down
 // from there. It stays down. Returns whether the page scrolled.
-fn swipe(tab: BrowserTab, second: F64, points: [(F64, F64)]) -> Bool {
+fn swipe(tab: BrowserTab, fraction: F64, points: [(F64, F64)]) -> Bool {
   surface = css("#scrubber")
-  x = pixels_across(tab, second / 120.0)
+  x = pixels_across(tab, fraction)
   tab.finger_down(surface, x, 200.0)
   top = tab.bounding_box(surface).y
   for (right, down) in points {
@@ -164,12 +165,12 @@ fn swipe(tab: BrowserTab, second: F64, points: [(F64, F64)]) -> Bool {
 test "a swipe that scrolls the page leaves the tower where it is, or lets it play on" {
   end = each((0.0, -160.0), (0.0, 160.0), (12.0, -160.0))
   tab = open_on_touch_screen()
-  expect swipe(tab, 102.0, [end])
+  expect swipe(tab, 102.0 / 120.0, [end])
   tab.finger_up()
   expect texts(tab, ".sketch h2") == ["The tower at 32.50 s"]
 
   tab.tap("Play")
-  expect swipe(tab, 102.0, [end])
+  expect swipe(tab, 102.0 / 120.0, [end])
   tab.finger_up()
   wait(1s)
   expect tab.is_visible("Pause") and 33.0 < seconds_at(tab, "Time") < 35.0
@@ -178,11 +179,11 @@ test "a swipe that scrolls the page leaves the tower where it is, or lets it pla
 test "on a touch screen a tap moves the tower, a sideways drag leads it, and a pinch only zooms" {
   tab = open_on_touch_screen()
   surface = css("#scrubber")
-  _ = swipe(tab, 102.0, [])
+  _ = swipe(tab, 102.0 / 120.0, [])
   tab.finger_up()
   expect seconds_at(tab, "Time").is_near(102.0, 0.02)
 
-  expect not swipe(tab, 102.0, [(pixels_across(tab, -42.0 / 120.0), 0.0)])
+  expect not swipe(tab, 102.0 / 120.0, [(pixels_across(tab, -42.0 / 120.0), 0.0)])
   expect seconds_at(tab, "Time").is_near(60.0, 0.02)
   tab.finger_up()
   tab.finger_down(surface, pixels_across(tab, 0.4), 100.0)
@@ -191,4 +192,41 @@ test "on a touch screen a tap moves the tower, a sideways drag leads it, and a p
   for finger in [1, 2] { tab.finger_up(finger: finger) }
   expect texts(tab, ".tick") == ["30 s", "40 s", "50 s", "60 s", "70 s", "80 s"]
   expect seconds_at(tab, "Time").is_near(60.0, 0.02)
+}
+
+test "however a finger wanders, it either scrolls the page and does nothing else, or moves the tower" {
+  set_time_limit(120s)
+  seed = each(0..4)
+  var rng = random.new(seed)
+  tab = open_on_touch_screen()
+  if seed % 2 == 1 { tab.tap("Zoom in") }
+  var outcomes = Set<Bool>()
+  for round in 0..8 {
+    tab.tap("From the first tremor")
+    tab.tap("Pause")
+    before = tab.screen()
+
+    // It dawdles within 14 px, where the browser hasn't yet decided, and then may set off.
+    var points = List.filled_by(1 + rng.below(2), _ => {
+      (distance, angle) = (6.0 + 8.0 * rng.float(), tau * rng.float())
+      (distance * angle.cos(), distance * angle.sin())
+    })
+
+    if round % 4 != 0 {
+      points.push((100.0 * rng.float() - 50.0, [-90.0, 90.0][rng.below(2)]))
+    }
+
+    fraction = 0.3 + 0.4 * rng.float()
+    has_scrolled = swipe(tab, fraction, points)
+    tab.finger_up()
+    outcomes.add(has_scrolled)
+    if has_scrolled {
+      expect tab.screen() == before
+    } else {
+      playhead = tab.bounding_box(css(".playhead")).x - tab.bounding_box(css("#scrubber")).x
+      expect playhead.is_near(pixels_across(tab, fraction) + points[points.size - 1].0, 2.0)
+    }
+  }
+
+  expect outcomes.size == 2
 }
