@@ -9,7 +9,7 @@ A drill for a Japanese bank's contingency planners: after a quake, which floors 
 ## Using it
 
 1. Choose a quake and a drill number, and enter a lean limit. A number always gives the same records, and hides one weak story.
-2. Drag across the traces, or press Play, to bend the tower. P plays or pauses, once for each press, however long it's held. The tabs show the recorded shaking, and the movement with its drift and without. The figures in gal are the peaks of shaking on all three. Zoom with the slider, a pinch or Ctrl-scroll, and pan with Shift-drag.
+2. Drag across the traces, or press Play, to bend the tower. P plays or pauses, once for each press, however long it's held. The tabs show the recorded shaking, and the movement with its drift and without. The figures in gal are the peaks of shaking on all three. Zoom with the slider, a pinch or Ctrl-scroll, and pan with Shift-drag. A swipe that scrolls the page changes nothing else.
 3. Drag cursors A and B to measure time and peak shaking. "Time one sway" puts them on two crests of the chosen span's lean, if it has a sway within five seconds of the playhead. A notice says when that sway is under 90% of the shorter of the rhythm's "Before" and "After", or over 110% of the longer, going by the figures as shown.
 4. Tick one to three spans in the ranking, press "Send teams", and read their reports. After up to four rounds, see what really happened.
 5. Open Sensors to record the same quake with more sensors, or better ones.
@@ -94,6 +94,7 @@ This is tested against the simulation's own answer, and not proved. `stet test` 
 - **The ranking gives a whole report under the span's standing,** since a phone has no room for another column. The sketch has room for only a word or two, so its mildest mark is "None seen", and its key says that finishes can hide damage.
 - **"Still to visit" stays after the fourth round and the answer,** and goes on following the limit and the sensors.
 - **The weak story is the one that was built soft,** which needn't be among those that leaned furthest.
+- **A finger on the traces moves the tower once it has gone over 16 px sideways,** and further sideways than up or down, or else when it's lifted within 16 px of where it landed. Until then the browser may take it for scrolling. A pen is treated as a finger.
 - **A typed drill number takes effect on Enter, or on leaving the field.** If that's by a click on the findings, the ranking or the teams, the click lands first, in the drill that was in sight. If a drill is under way, the question comes at once instead.
 - **The error in leans of about a millimeter stays,** as "How close the readings are" gives it.
 - **The page saves nothing, for now.** A reload forgets the rounds, the limit and the sensors, without asking.

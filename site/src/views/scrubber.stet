@@ -5,11 +5,17 @@ import ../rules/wording { time_text }
 import ../state/replay
 import ./measure { Cursors }
 
+// A browser decides whether a finger is scrolling before it has gone this many pixels.
+const scroll_slack = 16.0
+
 var pointers = gestures.Pointers()
 
 // A gesture that has begun to pan or zoom does so to its end, since Shift or one finger of a pinch
 // is often let go a moment early.
 var is_panning = false
+
+// Where a lone finger or pen came down, for as long as the browser may yet take it for scrolling.
+var undecided_from: (F64, F64)? = none
 
 pub fn percent(instant: Int) -> F64 { 100.0 * replay.viewport.fraction(instant) }
 
@@ -21,13 +27,33 @@ fn press(event: PointerEvent) {
   @is_panning = event.shift or @pointers.count() > 1
 
   // A finger may be about to scroll or pinch, and a press with Shift to pan.
-  if not event.touch and not event.shift { scrub_to(event.x / event.width) }
+  may_scroll = (event.touch or event.pen) and @pointers.count() == 1
+  @undecided_from = if may_scroll { (event.client_x, event.client_y) } else { none }
+  if not may_scroll and not @is_panning { scrub_to(event.x / event.width) }
 }
 
 fn drag(event: PointerEvent) {
   motion = @pointers.move(event) else return
+  if @undecided_from is some((x, y)) {
+    if (event.client_x - x).abs() <= max(scroll_slack, (event.client_y - y).abs()) { return }
+    @undecided_from = none
+  }
+
   if event.shift { @is_panning = true }
   if @is_panning { pan_and_zoom(motion, event.width) } else { scrub_to(motion.x / event.width) }
+}
+
+// A finger that scrolls is canceled, so one that's lifted before it has gone far made a short drag.
+fn lift(event: PointerEvent) {
+  is_tap = @pointers.lift(event)
+  is_short_drag =
+    @undecided_from.take() is some((_, y)) and (event.client_y - y).abs() <= scroll_slack
+  if is_tap or (is_short_drag and not @is_panning) { scrub_to(event.x / event.width) }
+}
+
+fn cancel(event: PointerEvent) {
+  @pointers.cancel(event)
+  @undecided_from = none
 }
 
 // A plain turn of the wheel is left to scroll the page.
@@ -73,8 +99,8 @@ pub view Scrubber() {
       aria-valuetext={time_text(replay.now)}
       on.pointerdown={press(event)}
       on.pointermove={drag(event)}
-      on.pointerup={if @pointers.lift(event) { scrub_to(event.x / event.width) }}
-      on.pointercancel={@pointers.cancel(event)}
+      on.pointerup={lift(event)}
+      on.pointercancel={cancel(event)}
       on.wheel={turn_wheel(event)}
       on.keydown={
         replay.seek(replay.now + (step_for(event) else return))

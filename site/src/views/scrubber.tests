@@ -194,7 +194,7 @@ test "on a touch screen a tap moves the tower, a sideways drag leads it, and a p
   expect seconds_at(tab, "Time").is_near(60.0, 0.02)
 }
 
-test "however a finger wanders, it either scrolls the page and does nothing else, or moves the tower" {
+test "however a finger wanders, a scroll does nothing else, and a sideways drag moves the tower" {
   set_time_limit(120s)
   seed = each(0..4)
   var rng = random.new(seed)
@@ -212,15 +212,17 @@ test "however a finger wanders, it either scrolls the page and does nothing else
       (distance * angle.cos(), distance * angle.sin())
     })
 
-    if round % 4 != 0 {
-      points.push((100.0 * rng.float() - 50.0, [-90.0, 90.0][rng.below(2)]))
-    }
-
+    (right, down) = ([-1.0, 1.0][rng.below(2)], [-1.0, 1.0][rng.below(2)])
+    is_upright = round % 2 == 1
+    if is_upright { points.push((14.0 * right * rng.float(), 90.0 * down)) }
+    if round % 4 == 2 { points.push((60.0 * right, 50.0 * down)) }
     fraction = 0.3 + 0.4 * rng.float()
     has_scrolled = swipe(tab, fraction, points)
     tab.finger_up()
     outcomes.add(has_scrolled)
-    if has_scrolled {
+
+    // An upright swipe was meant to scroll, even if its dawdling made the browser think otherwise.
+    if has_scrolled or is_upright {
       expect tab.screen() == before
     } else {
       playhead = tab.bounding_box(css(".playhead")).x - tab.bounding_box(css("#scrubber")).x
