@@ -1,4 +1,4 @@
-import test_tabs { BrowserTab, css, open_tab }
+import test_tabs { BrowserTab, css, open_blank_tab, open_tab, wait }
 import ./steps { enter, enter_limit, fit_best_sensors, open_after_rounds, send_teams, texts }
 
 with test_tabs
@@ -115,4 +115,54 @@ test "another drill's answer doesn't show, even for a moment, as the last one's 
   target = each("Next drill", "Nankai Trough")
   always(() => [answer, []].has(texts(tab, ".worst, .weak, .leans")), () => tab.click(target))
   expect answer != [] and texts(tab, ".worst, .weak, .leans") == []
+}
+
+// The sketch has to be in view at that time, with that span's lean in the traces.
+fn expect_peak(tab: BrowserTab, span: Str, time: Str) {
+  wait(1s)
+  expect texts(tab, ".sketch h2, .lean-lane .name small") == ["The tower at {time} s", span]
+  sketch = tab.bounding_box(css(".sketch svg"))
+  expect sketch.y >= 0.0 and sketch.y + sketch.height <= 800.0
+}
+
+test "a span in the log jumps to its peak, by mouse or by keyboard, and changes no tick or report" {
+  tab = open_tab("/")
+  send_teams(tab, ["5F–6F", "9F–10F"])
+  tab.click("Send a team to 12F–13F")
+  log = texts(tab, ".log li")
+  tab.click(css(".log b", text: "5F–6F"))
+  expect_peak(tab, "5F–6F", "34.64")
+
+  // The table's last control comes just before the log.
+  tab.focus("B1–1F")
+  for key in ["tab", "tab", "enter"] { tab.press(key) }
+  expect_peak(tab, "9F–10F", "40.36")
+  expect tab.is_checked("Send a team to 12F–13F") and texts(tab, ".log li") == log
+}
+
+test "each part of the debrief jumps to a span's recorded peak, by mouse or by finger" {
+  is_touch = each(false, true)
+  tab = open_blank_tab()
+  if is_touch {
+    tab.add_touch_screen()
+    tab.resize(390, 800)
+  }
+
+  tab.visit("/")
+  send_teams(tab, ["5F–6F", "9F–10F"])
+  tab.click("Show what really happened")
+  debrief = texts(tab, ".decision")
+  for (part, span, time) in [
+    (".worst", "13F–14F", "32.50"),
+    (".weak", "5F–6F", "34.64"),
+    (".overlooked", "10F–11F", "40.36"),
+    (".never-visited", "16F–17F", "32.48"),
+    (".visited", "9F–10F", "40.36"),
+    (".log", "5F–6F", "34.64"),
+  ] {
+    name = css("{part} b", text: span)
+    if is_touch { tab.tap(name) } else { tab.click(name) }
+    expect_peak(tab, span, time)
+    expect texts(tab, ".decision") == debrief
+  }
 }
