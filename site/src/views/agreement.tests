@@ -1,6 +1,6 @@
 // Every part of the page is read back and held to the model, whatever a planner has chosen.
 import random
-import test_tabs { BrowserTab, css, open_tab }
+import test_tabs { BrowserTab, css, open_tab, wait }
 import ../drill/quake { Quake }
 import ../drill/structure { weak_span }
 import ../rules/tower { Floor, Span, occupant }
@@ -19,6 +19,8 @@ type Step =
   | set_limit_at(Span, is_over: Bool)
   | change_sensors(SensorStep)
   | look_at(Span)
+  // Clicks one span in each list beside the table.
+  | look_from_lists(pick: Int)
   | toggle_team(Span)
   | send_teams
   | go_on
@@ -63,9 +65,10 @@ fn Session.follow(edit self, step: Step) {
       @set_limit(min(@model.row(span).one_in() + Int(is_over), 100_000))
     :change_sensors(change) => @change_sensors(change)
     :look_at(span) => {
-      @tab.click(span_label(span))
+      @tab.click(css(".ranking button", text: span_label(span)))
       (@span, @now) = (span, @model.row(span).at)
     }
+    :look_from_lists(pick) => @look_from_lists(pick)
     :toggle_team(span) => @toggle_team(span)
     :send_teams => @send_teams()
     :go_on => @go_on()
@@ -110,6 +113,29 @@ fn Session.change_sensors(edit self, change: SensorStep) {
     "{(21 - estimated).with_noun("span", "spans")} measured, {estimated} estimated. {saturated.with_noun("sensor", "sensors")} saturated.",
   ]
   @tab.click("Done")
+}
+
+// The rows of the spans that some elements name, once for each time.
+fn Session.rows_named_in(self, selector: Str) -> List<Row> {
+  words = texts(@tab, selector).join(" ").replace(",", " ").replace(".", " ")
+  words.words().list().filter_map(word => @model.rows.first_where(row => row.name() == word))
+}
+
+fn Session.look_from_lists(edit self, pick: Int) {
+  for list in [
+    ".still-to-visit", ".log", ".worst", ".weak", ".overlooked", ".never-visited", ".visited",
+  ] {
+    named = @rows_named_in(list)
+    if named.is_empty() { continue }
+
+    // A quick second press in the same place would be taken for a double click.
+    wait(1s)
+    row = named[pick % named.size]
+    @tab.click(css("{list} b", text: row.name()))
+    (@span, @now) = (row.span, row.at)
+    expect texts(@tab, ".sketch h2, .lean-lane .name small")
+      == ["The tower at {time_label(row.at)}", row.name()]
+  }
 }
 
 fn Session.can_send(self) -> Bool { not @is_revealed and @rounds.size < 4 }
@@ -316,6 +342,12 @@ fn Session.check_shaking(self) {
   expect texts(@tab, ".measurements dd") == ["60.00 s", "{hardest[0].figure} ({place})"]
 }
 
+// A span's name is a button wherever it is, but for three places that Help doesn't promise.
+fn Session.check_span_buttons(self) {
+  expect @rows_named_in("main").map(row => row.span)
+    == @rows_named_in("main button, .teams, .furthest, .lean-lane .name").map(row => row.span)
+}
+
 fn Session.check(self) {
   @check_departments()
   @check_findings()
@@ -327,6 +359,7 @@ fn Session.check(self) {
   @check_rounds()
   @check_still_to_visit()
   @check_debrief()
+  @check_span_buttons()
 }
 
 // One of each step that can be taken in the middle of a drill, in any order.
@@ -358,9 +391,9 @@ test "the page agrees with the records at each step, before the rounds, after th
   }
 
   steps += drawn_changes(edit rng)
-  steps.push(:go_on)
+  steps += [:look_from_lists(seed), :go_on]
   steps += drawn_changes(edit rng)
-  steps.push(:go_on)
+  steps += [:look_from_lists(seed), :go_on]
 
   var session = Session()
   for step in steps {
