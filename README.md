@@ -22,6 +22,7 @@ A drill for a Japanese bank's contingency planners: after a quake, which floors 
 - **A report is "Worse than it read"** when it's graver than the span's present figure would give, even if that's an estimate or a lower bound.
 - **The log** has the earliest round first, and the lower span first within a round. The ranking and the sketch mark visited spans in words. Reports change no figure, rank, standing, headline or list of findings.
 - **"Still to visit"** has every unvisited span that's over the limit or can't be ruled out, so each such span has a report or a place there, and never both. Critical spans (Data center, Settlements and Dealing room) come first, and otherwise it follows the ranking.
+- **A span in the log, the debrief or "Still to visit" is a button,** which brings the sketch into view at the peak that the present sensors recorded, even once the answer is shown. It changes no tick, report, figure or list. A ticked span under "Your teams", and one in the findings' sentence or a notice, isn't a button, and Help doesn't say that it is.
 - **Until the answer is shown, the page tells nothing beyond the records,** except the reports. The debrief then gives each visited span's true lean, when each of the worst three was reached, the weak story, and the spans that were really over the limit and never visited, worst first.
 - **Changing the limit or the sensors keeps the rounds and reports.** Another quake or number clears them, and asks first from the first round until the answer is shown. "Next drill" doesn't ask.
 

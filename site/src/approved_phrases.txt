@@ -170,7 +170,7 @@ The time that the tower itself takes for one sway. Each dot is fitted to ten sec
 Gal:
 An acceleration of # cm/s². Gravity is # gal.
 Getting around
-Drag across the traces, or use the arrow keys there. Pinch or Ctrl-scroll to zoom, and Shift-drag to pan. Click a span anywhere to jump to its peak.
+Drag across the traces, or use the arrow keys there. Pinch or Ctrl-scroll to zoom, and Shift-drag to pan. To jump to a span's peak, click it in the sketch, or click its name in the ranking, the log of reports, the debrief, Still to visit or the lists under the headline.
 Play or pause P
 Put cursor A at the playhead A
 Put cursor B at the playhead B

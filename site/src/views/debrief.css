@@ -5,5 +5,6 @@ li small { display: block; clear: both; color: var(--muted-foreground) }
 .badge { float: right }
 h3 { margin: 16px 0 8px; font-size: 15px }
 .overlooked { margin-top: 8px; color: var(--over) }
-.leans { gap: 2px }
+.listed { white-space: nowrap }
+.leans { gap: 0 }
 .weak { margin: 8px 0 0 }

@@ -54,7 +54,8 @@ pub view Help(on.close) {
       <h3>"Getting around"</h3>
       <p>
         "Drag across the traces, or use the arrow keys there. Pinch or Ctrl-scroll to zoom, and"
-        " Shift-drag to pan. Click a span anywhere to jump to its peak."
+        " Shift-drag to pan. To jump to a span's peak, click it in the sketch, or click its name in"
+        " the ranking, the log of reports, the debrief, Still to visit or the lists under the headline."
       </p>
       <shortcuts.Sheet commands={commands.all}/>
     </div>

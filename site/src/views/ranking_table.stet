@@ -6,9 +6,8 @@ import ../rules/ranking { Standing, place_of, standing }
 import ../rules/tower { Span, floor_name, occupant, span_name }
 import ../rules/wording { basis_text, lean_text, time_text }
 import ../state/drill
-import ../state/replay
 import ../state/teams
-import ./span_line { Critical }
+import ./span_line { Critical, show }
 
 data Line {
   span: Span,
@@ -35,11 +34,6 @@ fn line_for(reading: Reading) -> Line {
     sensors: "{floor_name(drill.network.below(span).floor)} and {floor_name(drill.network.above(span).floor)}",
     standing: standing(reading, drill.limit),
   }
-}
-
-pub fn show(span: Span) {
-  replay.show_peak(span)
-  Window.scroll_into_view("sketch")
 }
 
 pub view RankingTable() {

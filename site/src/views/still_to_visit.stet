@@ -3,7 +3,6 @@ import ../drill/waiting { still_to_visit }
 import ../rules/wording { lean_text }
 import ../state/drill
 import ../state/teams
-import ./ranking_table { show }
 import ./span_line { SpanLine }
 
 pub view StillToVisit() {
@@ -16,11 +15,7 @@ pub view StillToVisit() {
     } else {
       <ol>
         for reading in @waiting {
-          <li>
-            <button class="plain" on.click={show(reading.span)}>
-              <SpanLine span={reading.span}>{lean_text(reading)}</SpanLine>
-            </button>
-          </li>
+          <li><SpanLine span={reading.span}>{lean_text(reading)}</SpanLine></li>
         }
       </ol>
     }
