@@ -1,4 +1,4 @@
-import test_tabs { css, open_tab }
+import test_tabs { BrowserTab, css, open_blank_tab, open_tab }
 import ./views/steps { send_teams, texts }
 
 with test_tabs
@@ -68,4 +68,32 @@ test "a whole drill can be rehearsed on a phone" {
   expect not tab.overflows_horizontally(css("html"))
   tab.click("Next drill")
   expect texts(tab, ".log li") == []
+}
+
+fn open_at(width: Int, is_touch: Bool) -> BrowserTab {
+  tab = open_blank_tab()
+  if is_touch { tab.add_touch_screen() }
+  tab.resize(width, 800)
+  tab.visit("/")
+  tab
+}
+
+test "a phone doesn't scroll sideways, and has all three quakes whole, with touch or without" {
+  width = each(320, 360, 375)
+  tab = open_at(width, each(true, false))
+  for label in [
+    "Under Tokyo",
+    "Help",
+    "Close",
+    "Sensors",
+    "Done",
+    "Send a team to 5F–6F",
+    "Send teams",
+    "Show what really happened",
+  ] {
+    tab.click(label)
+    expect not tab.overflows_horizontally(css("html, .segmented, .segmented button"))
+    quakes = tab.bounding_boxes(css(".segmented button"))
+    expect quakes.size == 3 and quakes.all(box => box.x >= 0.0 and box.x + box.width <= F64(width))
+  }
 }
