@@ -1,5 +1,5 @@
-import test_tabs { BrowserTab, css, open_blank_tab, open_tab }
-import ./views/steps { send_teams, texts }
+import test_tabs { BrowserTab, css, open_blank_tab, open_tab, wait }
+import ./views/steps { enter, enter_limit, send_teams, texts }
 
 with test_tabs
 
@@ -95,5 +95,41 @@ test "a phone doesn't scroll sideways, and has all three quakes whole, with touc
     expect not tab.overflows_horizontally(css("html, .segmented, .segmented button"))
     quakes = tab.bounding_boxes(css(".segmented button"))
     expect quakes.size == 3 and quakes.all(box => box.x >= 0.0 and box.x + box.width <= F64(width))
+  }
+}
+
+// The page is at its tightest at 320 px, and just above each width where its layout changes.
+fn expect_every_width_to_fit(tab: BrowserTab) {
+  for width in [320, 335, 351, 360, 375, 390, 480, 601, 641, 701, 761, 981, 1121, 1241, 1920] {
+    tab.resize(width, 800)
+    expect not tab.overflows_horizontally(css("html, .masthead, .panel, dialog, button"))
+    for box in tab.bounding_boxes(css("dialog, button, input, select, table")) {
+      expect box.x >= 0.0 and box.x + box.width <= F64(width) + 0.5
+    }
+  }
+}
+
+test "nothing runs off the side from 320 px up, on any screen of a drill" {
+  set_time_limit(120s)
+  tab = open_at(1280, each(true, false))
+  (quake, number) = each(("Under Tokyo", "685"), ("Nankai Trough", "9999"))
+  tab.click(quake)
+  enter(tab, "Drill no.", number)
+  for (opener, closer) in [("Help", "Close"), ("Sensors", "Done")] {
+    tab.click(opener)
+    wait(1s)
+    expect_every_width_to_fit(tab)
+    tab.click(closer)
+  }
+
+  send_teams(tab, ["B1–1F", "12F–13F", "14F–15F"])
+  send_teams(tab, ["4F–5F", "18F–19F", "20F–Roof"])
+  tab.click("Off Ibaraki")
+  expect_every_width_to_fit(tab)
+  tab.click("Keep this drill")
+  tab.click("Show what really happened")
+  for limit in ["100000", "1", "none"] {
+    enter_limit(tab, limit)
+    expect_every_width_to_fit(tab)
   }
 }
