@@ -51,7 +51,7 @@ A span is the story between two neighboring floors. **The proofs begin at each s
 | A report goes by the true lean | Its grade is the gravest one whose threshold the span's true peak is over. It's "Worse than it read" just when the figure would get a milder grade. | Each grade's words. |
 | Until the answer is shown, the page tells only the records and the reports | A round's reports hold nothing of the truth but the grade of each visited span. The compiler also lets just three parts of the page read the truth: the drill's state, the rounds and the debrief. | That those three don't pass it on. That the debrief appears only once the answer is shown, and never for the next drill. |
 | A listed span has a report or is still to visit, and never both | A span is still to visit just when it's over the limit or can't be ruled out, and has no report. Those of the Data center, Settlements and the Dealing room come first, and each group keeps the ranking's order. | |
-| A department's line goes by both its spans | Its figure is the further of its two spans' figures, and its standing is the graver of theirs. It's "Over the limit" just when that figure is over. The figure is labeled "est." or "≥" just when either span's is, so one with no label had a sensor on all three floors, and none saturated. With both labels it needn't be a bound on the department, which may have leaned less. | The lines' order and floors, and that they change nothing else on the page. That they fit a phone's width, though not with a touch screen. |
+| A department's line goes by both its spans | Its figure is the further of its two spans' figures, and its standing is the graver of theirs. It's "Over the limit" just when that figure is over. The figure is labeled "est." or "≥" just when either span's is, so one with no label had a sensor on all three floors, and none saturated. With both labels it needn't be a bound on the department, which may have leaned less. | The lines' order and floors, and that they change nothing else on the page. That they fit a phone's width. |
 | A department's report never gets milder | A line says "Not visited" just when neither span has a report, and otherwise counts the reports and gives the gravest. A later round never makes that milder, and a tick or the answer doesn't change it. | |
 | The page never declares the building or any floor safe, to the eye or to a screen reader | Nothing. | A tour of the page, with Help, Sensors, every kind of report, the debrief and the mildest findings, always finds the caution, and no phrase that isn't in site/src/approved_phrases.txt. Every string in the source, the style sheets and index.html is made of those phrases, or is in approved_strings.txt beside it. That covers the page's own labels for screen readers, and wording that no drill brings up. It doesn't cover pictures, or, outside the tour's visible text, the words of Stet's widgets and those that code builds from names or from other approved strings. |
 

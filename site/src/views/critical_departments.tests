@@ -104,10 +104,7 @@ test "the mildest report is given in full, and the panel fits a phone or any wid
     expect standings(tab) == [not_seen, not_seen, not_seen]
     expect visits(tab)
       == ["2 of 2 visited. No damage seen, but finishes can hide it", "Not visited", "Not visited"]
-    expect not tab.overflows_horizontally(css(".departments, .departments *"))
-
-    // The masthead is too wide for 320 px.
-    if width >= 360 { expect not tab.overflows_horizontally(css("html")) }
+    expect not tab.overflows_horizontally(css("html, .departments, .departments *"))
   }
 }
 

@@ -9,3 +9,10 @@ p { margin: 0; color: #b9c6df; font-size: 13px }
 .segmented button { color: #cdd7ea }
 .segmented button[aria-pressed="true"] { background: #f6f1e4; color: #16284a }
 input, .row > button { background: #0e1b34 }
+
+/* The quakes' names wrap before they would run off a phone. */
+.row, .segmented { max-width: 100% }
+@media (max-width: 600px) {
+  .masthead { padding-inline: 8px }
+  .segmented button { flex: auto; height: auto; padding-inline: 8px; white-space: normal }
+}
