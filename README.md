@@ -65,7 +65,13 @@ These smaller rules are proved too:
 
 The simulation, the rhythm and its scale, the sketch, the gestures and the rest of the debrief are only tested. That a record has 6,000 samples, and that the sensors run in order from the basement to the roof, is checked at run time wherever the compiler can't prove it. The proofs are in site/src/rules, and in plan.stet, damage.stet, waiting.stet and departments.stet in site/src/drill.
 
-**The page is held to a plain model** (views/model.tests) in twelve sessions of drawn drills and rounds. The sensors and the limit change before the rounds, after them, and once the answer is shown. Each step reads back the departments' lines, the findings, the table, the bars, the stories' colors, the lean's trace, the peaks of shaking, the log, the marks, "Still to visit" and the debrief. The sessions come from fixed seeds, and don't zoom, move the cursors or leave a drill that's under way, which other tests do in one drill.
+**The page is held to a plain model** (views/model.tests) in twelve sessions of drawn drills and rounds. The sensors and the limit change before the rounds, after them, and once the answer is shown. Each step reads back the departments' lines, the findings, the table, the bars, the stories' colors, the lean's trace, the peaks of shaking, the log, the marks, "Still to visit" and the debrief. It also checks that the spans' names are buttons, and each session clicks a span in each list beside the ranking. The sessions come from fixed seeds, and don't zoom, move the cursors or leave a drill that's under way, which other tests do in one drill.
+
+**Paper, touch and widths are only tested,** in Chromium, with no real printer, phone or pen.
+
+- site/test/print.mjs prints twelve drawn drills to PDF on A4, either way up. Every word and trace on the screen has to be whole on the paper, no panel may cover another, and background graphics may change nothing but the paper's tint. The bars, the cursors, the playhead and the rhythm's dots are checked in the opening drill.
+- Drawn swipes that scroll the page have to change nothing on it, and taps and sideways drags have to move the tower.
+- Nothing runs off the side at fifteen widths from 320 to 1,920 px, with touch or without, in any dialog or with the answer. With a wider font, the ranking may scroll sideways inside its panel.
 
 ## How close the readings are
 
@@ -89,15 +95,21 @@ This is tested against the simulation's own answer, and not proved. `stet test` 
 - **"Can't be ruled out" takes every span that may really be over,** since a missed span costs more than a wasted visit. That puts a few spans in doubt in half of the Off Ibaraki drills, where none is over.
 - **A span that reads just under the limit can't be ruled out,** since a reading can be low by 8% plus 0.33 mm. At a limit of 1/200, that's a measured 4 m story that reads from 1/200 to 1/221. The debrief names the spans that really went over and didn't read so.
 - **A department's figure can have a label that its furthest span lacks.** In Under Tokyo 25, 11F–12F is measured at 1/119 and 12F–13F reads "≥ 1/352 est.", so the Dealing room is "≥ 1/119 est." A bare "1/119" would pass for the whole department's measured peak, though its other span may have leaned further. For the same reason, the standing can come from the span that reads less.
+- **A department's "≥ … est." can be well above or below its real lean,** and its line has no more words about that. In Under Tokyo 685 the Dealing room is "≥ 1/117 est." and really leaned 1/170, and in 350 Settlements is "≥ 1/778 est." and really leaned 1/81.
 - **A lean that equals the limit isn't over it.** The N of 1/N is rounded down, so the figure always agrees with the list.
 - **The rhythm** is fitted to ten seconds of the roof's and the basement's records at a time. It has gaps where the fit is poor, as it often is when the main shaking begins, or a sensor saturated. "Before" and "after" are the medians of the first and last 20 seconds, and a change that rounds to under 3% isn't called one.
+- **The rhythm's percentage goes by the unrounded periods,** so it can differ from what the two figures under it give. "No clear change" can go with heavy damage, as in Under Tokyo 1202, where 16F–17F really leaned 1/101.
+- **"Time one sway" gives no reason when it finds no sway,** such as a saturated sensor or swaying that's too quick. Its notices come in the window's corner for five seconds, so they can outlast the sway that they're about, or cover the button or the measured time.
 - **The rhythm's scale** marks two periods, in whole tenths of a second, which take in every dot. They're at least 0.3 s apart, so that noise doesn't look like a change.
 - **The ranking gives a whole report under the span's standing,** since a phone has no room for another column. The sketch has room for only a word or two, so its mildest mark is "None seen", and its key says that finishes can hide damage.
 - **"Still to visit" stays after the fourth round and the answer,** and goes on following the limit and the sensors.
-- **The weak story is the one that was built soft,** which needn't be among those that leaned furthest.
+- **The weak story is the one that was built soft,** which needn't be among those that leaned furthest. A drill number has the same one in all three quakes, so one debrief gives it away for the other two.
 - **A finger on the traces moves the tower once it has gone over 16 px sideways,** and further sideways than up or down, or else when it's lifted within 16 px of where it landed. Until then the browser may take it for scrolling. A pen is treated as a finger.
+- **A finger that lands on a slider may move it,** even if it goes on to scroll the page.
+- **High contrast can hide the playhead and the key's dots.**
 - **A typed drill number takes effect on Enter, or on leaving the field.** If that's by a click on the findings, the ranking or the teams, the click lands first, in the drill that was in sight. If a drill is under way, the question comes at once instead.
 - **The error in leans of about a millimeter stays,** as "How close the readings are" gives it.
+- **A printout's ranking drops columns, as in a narrow window.** The masthead and the panels print in color, even with background graphics off. With many sensors, the traces run on to a second sheet in landscape, which has their time axis.
 - **The page saves nothing, for now.** A reload forgets the rounds, the limit and the sensors, without asking.
 - The tower sways in one direction, never twists and keeps no permanent tilt. The quakes are made up, and only named after real places. This is for rehearsal, and not for assessing a real building.
 
