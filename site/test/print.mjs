@@ -175,6 +175,20 @@ await withChromium(async (openTab) => {
     });
   }
 
+  await test("the longest page is whole, with every sensor, twelve reports and every span over the limit", async () => {
+    const tab = await openTab();
+    await tab.use("Lean limit: 1 in", 100_000);
+    for (const label of ["Sensors", "Every floor", "Done", "Movement"]) await tab.use(label);
+    for (const [index, span] of SPANS.slice(0, 12).entries()) {
+      await tab.use(`Send a team to ${span}`);
+      if (index % 3 === 2) await tab.use("Send teams");
+    }
+
+    await tab.use("Show what really happened");
+    const screen = await readScreen(tab);
+    for (const landscape of [false, true]) assertShows(await print(tab, { landscape, printBackground: false }), screen);
+  });
+
   for (let seed = 0; seed < 12; seed++) {
     const tab = await openTab();
     await rehearse(tab, seed);
