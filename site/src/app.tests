@@ -1,5 +1,5 @@
-import test_tabs { BrowserTab, css, open_blank_tab, open_tab, wait }
-import ./views/steps { enter, enter_limit, send_teams, texts }
+import test_tabs { BrowserTab, css, open_tab, wait }
+import ./views/steps { enter, enter_limit, open_at, send_teams, texts }
 
 with test_tabs
 
@@ -70,17 +70,9 @@ test "a whole drill can be rehearsed on a phone" {
   expect texts(tab, ".log li") == []
 }
 
-fn open_at(width: Int, is_touch: Bool) -> BrowserTab {
-  tab = open_blank_tab()
-  if is_touch { tab.add_touch_screen() }
-  tab.resize(width, 800)
-  tab.visit("/")
-  tab
-}
-
 test "a phone doesn't scroll sideways, and has all three quakes whole, with touch or without" {
   width = each(320, 360, 375)
-  tab = open_at(width, each(true, false))
+  tab = open_at(width, is_touch: each(true, false))
   for label in [
     "Under Tokyo",
     "Help",
@@ -111,7 +103,7 @@ fn expect_every_width_to_fit(tab: BrowserTab) {
 
 test "nothing runs off the side from 320 px up, on any screen of a drill" {
   set_time_limit(120s)
-  tab = open_at(1280, each(true, false))
+  tab = open_at(1280, is_touch: each(true, false))
   (quake, number) = each(("Under Tokyo", "685"), ("Nankai Trough", "9999"))
   tab.click(quake)
   enter(tab, "Drill no.", number)

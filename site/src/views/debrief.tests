@@ -1,5 +1,7 @@
-import test_tabs { BrowserTab, css, open_blank_tab, open_tab, wait }
-import ./steps { enter, enter_limit, fit_best_sensors, open_after_rounds, send_teams, texts }
+import test_tabs { BrowserTab, css, open_tab, wait }
+import ./steps {
+  enter, enter_limit, fit_best_sensors, open_after_rounds, open_at, send_teams, texts,
+}
 
 with test_tabs
 
@@ -30,10 +32,7 @@ test "the next drill begins with no plan and no answer" {
 test "a measured span can really be over the limit and read under it, and the answer says so" {
   tab = open_tab("/")
   enter(tab, "Drill no.", "92")
-  tab.click("Sensors")
-  tab.click("Every floor")
-  tab.type("They saturate at", "±2000 gal")
-  tab.click("Done")
+  fit_best_sensors(tab)
   expect texts(tab, ".peak[data-span='3']") == ["1/202"]
   expect not texts(tab, ".findings .standing-over .span b").has("3F–4F")
   send_teams(tab, ["3F–4F"])
@@ -142,13 +141,7 @@ test "a span in the log jumps to its peak, by mouse or by keyboard, and changes 
 
 test "each part of the debrief jumps to a span's recorded peak, by mouse or by finger" {
   is_touch = each(false, true)
-  tab = open_blank_tab()
-  if is_touch {
-    tab.add_touch_screen()
-    tab.resize(390, 800)
-  }
-
-  tab.visit("/")
+  tab = open_at(if is_touch { 390 } else { 1280 }, is_touch: is_touch)
   send_teams(tab, ["5F–6F", "9F–10F"])
   tab.click("Show what really happened")
   debrief = texts(tab, ".decision")

@@ -1,5 +1,5 @@
 import test_tabs { css, open_tab }
-import ./steps { enter, enter_limit, send_teams, texts }
+import ./steps { enter, enter_limit, fit_best_sensors, send_teams, texts }
 
 with test_tabs
 
@@ -16,10 +16,7 @@ test "the headline says how many of the spans over the limit are estimates, and 
 
 test "the headline counts no estimates when every span is measured" {
   tab = open_tab("/")
-  tab.click("Sensors")
-  tab.click("Every floor")
-  tab.type("They saturate at", "±2000 gal")
-  tab.click("Done")
+  fit_best_sensors(tab)
   expect texts(tab, ".findings h2") == ["10 spans read over 1/200, and 4 more can't be ruled out"]
   enter_limit(tab, "143")
   expect texts(tab, ".findings h2") == ["1 span read over 1/143, and 5 more can't be ruled out"]
@@ -109,10 +106,7 @@ test "after a mild quake, the findings still say where to begin" {
 test "a measured span that reads just under the limit is still listed" {
   tab = open_tab("/")
   enter(tab, "Drill no.", "92")
-  tab.click("Sensors")
-  tab.click("Every floor")
-  tab.type("They saturate at", "±2000 gal")
-  tab.click("Done")
+  fit_best_sensors(tab)
   expect texts(tab, ".findings .standing-not_ruled_out .span").has("3F–4F 1/202")
 }
 

@@ -1,5 +1,5 @@
-import test_tabs { css, open_blank_tab, open_tab, wait }
-import ./steps { enter, open_after_rounds, send_teams, texts }
+import test_tabs { css, open_tab, wait }
+import ./steps { enter, open_after_rounds, open_at, send_teams, texts }
 
 with test_tabs
 
@@ -26,9 +26,7 @@ test "a click on a list lands before the number that it finishes reorders that l
 }
 
 test "a tap finishes a drill's number too" {
-  tab = open_blank_tab()
-  tab.add_touch_screen()
-  tab.visit("/")
+  tab = open_at(1280, is_touch: true)
   findings = texts(tab, ".findings .span")
   tab.type("Drill no.", "7")
   tab.tap(each("Play", "2F–3F"))

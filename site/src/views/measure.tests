@@ -2,7 +2,7 @@ import random
 import test_tabs { BrowserTab, css, open_tab, wait }
 import ../drill/quake { Quake }
 import ./model { span_label }
-import ./steps { enter, pixels_across, point_across, seconds_at, texts }
+import ./steps { enter, open_at, pixels_across, point_across, seconds_at, texts }
 
 with test_tabs
 
@@ -78,8 +78,7 @@ test "a sway that's far from the rhythm is still timed, and gets a notice" {
 
 // Only a phone has the slider that goes straight to an instant.
 fn open_on_phone(quake: Quake, number: Int) -> BrowserTab {
-  tab = open_tab("/")
-  tab.resize(390, 800)
+  tab = open_at(390)
   tab.click(quake.title)
   enter(tab, "Drill no.", "{number}")
   tab

@@ -1,7 +1,7 @@
 import math { tau }
 import random
-import test_tabs { BrowserTab, css, open_blank_tab, open_tab, wait }
-import ./steps { pixels_across, point_across, seconds_at, texts }
+import test_tabs { BrowserTab, css, open_tab, wait }
+import ./steps { open_at, pixels_across, point_across, seconds_at, texts }
 
 with test_tabs
 
@@ -139,14 +139,6 @@ test "a drag off the edge of zoomed traces stops there, and leaves them where th
   expect seconds_at(tab, "Time") == 30.48
 }
 
-fn open_on_touch_screen() -> BrowserTab {
-  tab = open_blank_tab()
-  tab.add_touch_screen()
-  tab.resize(390, 800)
-  tab.visit("/")
-  tab
-}
-
 // Puts a finger on the traces, and takes it through some points, which are in pixels right and down
 // from there. It stays down. Returns whether the page scrolled.
 fn swipe(tab: BrowserTab, fraction: F64, points: [(F64, F64)]) -> Bool {
@@ -164,7 +156,7 @@ fn swipe(tab: BrowserTab, fraction: F64, points: [(F64, F64)]) -> Bool {
 
 test "a swipe that scrolls the page leaves the tower where it is, or lets it play on" {
   end = each((0.0, -160.0), (0.0, 160.0), (12.0, -160.0))
-  tab = open_on_touch_screen()
+  tab = open_at(390, is_touch: true)
   expect swipe(tab, 102.0 / 120.0, [end])
   tab.finger_up()
   expect texts(tab, ".sketch h2") == ["The tower at 32.50 s"]
@@ -177,7 +169,7 @@ test "a swipe that scrolls the page leaves the tower where it is, or lets it pla
 }
 
 test "on a touch screen a tap moves the tower, a sideways drag leads it, and a pinch only zooms" {
-  tab = open_on_touch_screen()
+  tab = open_at(390, is_touch: true)
   surface = css("#scrubber")
   _ = swipe(tab, 102.0 / 120.0, [])
   tab.finger_up()
@@ -198,7 +190,7 @@ test "however a finger wanders, a scroll does nothing else, and a sideways drag 
   set_time_limit(120s)
   seed = each(0..4)
   var rng = random.new(seed)
-  tab = open_on_touch_screen()
+  tab = open_at(390, is_touch: true)
   if seed % 2 == 1 { tab.tap("Zoom in") }
   var outcomes = Set<Bool>()
   for round in 0..8 {
