@@ -7,13 +7,11 @@ import ./strings { strings_in }
 import ./views/steps { enter, enter_limit, texts }
 
 const caution = "They can't show that the building is safe."
+const none_waiting = "That doesn't show that the building is safe."
+const mildest_report = "No damage seen, but finishes can hide it"
 
 // These have a reassuring word only to take it back, and are let off only as a whole.
-const disclaimers: List<Text> = [
-  caution,
-  "No damage seen, but finishes can hide it",
-  "That doesn't show that the building is safe.",
-]
+const disclaimers: List<Text> = [caution, none_waiting, mildest_report]
 
 const phrases_text: Str = embed "approved_phrases.txt"
 const strings_text: Str = embed "approved_strings.txt"
@@ -246,4 +244,18 @@ test "every screen shows the caution, and only phrases that have been approved" 
       .map(phrase => phrase.join(" "))
       .filter(phrase => not tour.seen.has(phrase))
     == []
+}
+
+// The tour goes by whole words of the visible text, and lets the mildest report off. This also
+// reads the controls' labels as they're built, and looks inside words, before any team has
+// reported.
+test "before the first round, not even part of a word or a label reassures" with test_tabs {
+  tab = open_tab("/")
+  tab.click(each("Off Ibaraki", "Under Tokyo", "Nankai Trough"))
+  for limit in ["1", "200", "100000"] {
+    enter_limit(tab, limit)
+    expect tab.has_text(css(".findings"), caution)
+    rest = tab.screen().replace(caution, "").replace(none_waiting, "").lower_ascii()
+    expect not ["safe", "all clear", "undamaged", "no damage"].any(part => rest.contains(part))
+  }
 }
