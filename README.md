@@ -69,7 +69,7 @@ The simulation, the rhythm and its scale, the sketch, the gestures and the rest 
 
 **Paper, touch and widths are only tested,** in Chromium, with no real printer or phone. No test uses a pen.
 
-- site/test/print.mjs prints twelve drawn drills to PDF on A4, either way up. Every word and trace on the screen has to be whole on the paper, no panel may cover another, and background graphics may change nothing but the paper's tint. The bars, the cursors, the playhead and the rhythm's dots are checked in the opening drill.
+- site/test/print.test.mjs prints twelve drawn drills to PDF on A4, either way up. Every word and trace on the screen has to be whole on the paper, no panel may cover another, and background graphics may change nothing but the paper's tint. The bars, the cursors, the playhead and the rhythm's dots are checked in the opening drill.
 - Drawn swipes that scroll the page have to change nothing on it, and taps and sideways drags have to move the tower.
 - Nothing runs off the side at fifteen widths from 320 to 1,920 px, with touch or without, in any dialog or with the answer. With a wider font, the ranking may scroll sideways inside its panel.
 

@@ -2,7 +2,7 @@
 // Ctrl-scroll zooms the traces about the pointer. A page test's `scroll_by` leaves out the keys
 // that are held, so this turns the wheel over the built page through Chromium's own protocol.
 import assert from "node:assert/strict";
-import { withChromium } from "./chromium.mjs";
+import { withChromium } from "./helpers/chromium.mjs";
 
 const CTRL = 2;
 

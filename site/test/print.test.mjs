@@ -3,8 +3,8 @@
 // no sheets, so this has Chromium print the built page, and reads the PDF.
 import assert from "node:assert/strict";
 import test from "node:test";
-import { withChromium } from "./chromium.mjs";
-import { INK, PANEL, coveredPanels, legibleText, missingWords, print, readScreen, wholeTraces } from "./printout.mjs";
+import { withChromium } from "./helpers/chromium.mjs";
+import { INK, PANEL, coveredPanels, legibleText, missingWords, print, readScreen, wholeTraces } from "./helpers/printout.mjs";
 
 const CURSOR = "#0b7569";
 const PLAYHEAD = "#15171a";
