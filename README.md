@@ -67,7 +67,7 @@ The simulation, the rhythm and its scale, the sketch, the gestures and the rest 
 
 **The page is held to a plain model** (views/model.tests) in twelve sessions of drawn drills and rounds. The sensors and the limit change before the rounds, after them, and once the answer is shown. Each step reads back the departments' lines, the findings, the table, the bars, the stories' colors, the lean's trace, the peaks of shaking, the log, the marks, "Still to visit" and the debrief. It also checks that the spans' names are buttons, and each session clicks a span in each list beside the ranking. The sessions come from fixed seeds, and don't zoom, move the cursors or leave a drill that's under way, which other tests do in one drill.
 
-**Paper, touch and widths are only tested,** in Chromium, with no real printer or phone. No test uses a pen.
+**Paper, touch and widths are only tested,** in Chromium, with no real printer or phone.
 
 - site/test/print.test.mjs prints twelve drawn drills to PDF on A4, either way up. Every word and trace on the screen has to be whole on the paper, no panel may cover another, and background graphics may change nothing but the paper's tint. The bars, the cursors, the playhead and the rhythm's dots are checked in the opening drill.
 - Drawn swipes that scroll the page have to change nothing on it, and taps and sideways drags have to move the tower.

@@ -1,6 +1,7 @@
 import test_tabs { BrowserTab, css, open_tab, wait }
 import ./steps {
-  enter, enter_limit, fit_best_sensors, open_after_rounds, open_at, send_teams, texts,
+  enter, enter_limit, fit_best_sensors, fit_fewest_sensors, open_after_rounds, open_at, send_teams,
+  texts,
 }
 
 with test_tabs
@@ -84,6 +85,46 @@ test "the list of spans never visited is left out if none was really over, and f
   enter_limit(tab, "100000")
   expect tab.count(css(".never-visited li")) == 17
     and tab.count(css(".never-visited .critical")) == 6
+}
+
+// In the simulation, 5F–6F truly leans by 1/139.6, and 13F–14F by 1/140.7.
+test "a span joins the debrief's lists at the first limit that it was really over" {
+  tab = open_tab("/")
+  send_teams(tab, ["5F–6F"])
+  tab.click("Show what really happened")
+  cases: List<(Text, List<Text>, List<Text>)> = [
+    ("139", [], []),
+    ("140", ["Really over 1/140, though the records didn't show it: 5F–6F."], []),
+    (
+      "141",
+      ["Really over 1/141, though the records didn't show it: 13F–14F, 5F–6F."],
+      ["13F–14F Lending 1/140"],
+    ),
+  ]
+
+  for (limit, overlooked, unvisited) in cases {
+    enter_limit(tab, limit)
+    expect texts(tab, ".overlooked") == overlooked and texts(tab, ".never-visited li") == unvisited
+    expect tab.is_visible("Really over the limit, and never visited") == not unvisited.is_empty()
+    expect texts(tab, ".decision h3")[0] == "You reached 1 of the 3 that leaned furthest"
+  }
+}
+
+test "after drill 9999 comes drill 1, with the same sensors and limit" {
+  tab = open_tab("/")
+  fit_fewest_sensors(tab)
+  enter_limit(tab, "150")
+  enter(tab, "Drill no.", "9999")
+  send_teams(tab, ["B1–1F"])
+  tab.click("Show what really happened")
+  tab.click("Next drill")
+  expect tab.value("Drill no.") == "1" and texts(tab, ".log li") == []
+  expect texts(tab, ".sensor-lane .name") == ["Roof", "B1"]
+  expect texts(tab, ".findings h2") == ["21 spans may have leaned past 1/150"]
+  expect texts(tab, ".departments .furthest-lean") == List<Text>.filled(3, "1/218 est.")
+  expect texts(tab, ".sketch h2") == ["The tower at 32.72 s"]
+  tab.click("Sensors")
+  expect tab.value("They saturate at") == "2000"
 }
 
 test "the next drill can be reached under a long log, in a low window" {

@@ -1,4 +1,4 @@
-import test_tabs { css, open_tab }
+import test_tabs { css, open_tab, wait }
 import ./steps { enter, enter_limit, fit_best_sensors, send_teams, texts }
 
 with test_tabs
@@ -118,4 +118,21 @@ test "a weak story that an estimate averages away is still listed" {
   tab.click("Show what really happened")
   expect texts(tab, ".visited li") == ["3F–4F Client rooms 1/160"]
   expect texts(tab, ".findings .standing-not_ruled_out .span").has("3F–4F 1/209 est.")
+}
+
+test "a span under the headline leaves the page where it is, and one in the ranking scrolls it" {
+  tab = open_tab("/")
+  tab.click("5F–6F 1/187 est.")
+  wait(1s)
+  expect texts(tab, ".sketch h2") == ["The tower at 34.64 s"]
+  expect tab.bounding_box(css("html")).y == 0.0
+
+  tab.scroll_by(css(".findings"), 0.0, 2000.0)
+  wait(1s)
+  expect tab.bounding_box(css(".sketch")).y < 0.0
+  tab.click("9F–10F")
+  wait(1s)
+  expect texts(tab, ".sketch h2") == ["The tower at 40.36 s"]
+  sketch = tab.bounding_box(css(".sketch svg"))
+  expect sketch.y >= 0.0 and sketch.y + sketch.height <= 800.0
 }

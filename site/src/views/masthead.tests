@@ -34,6 +34,13 @@ test "a tap finishes a drill's number too" {
   expect tab.value("Drill no.") == "7" and texts(tab, ".findings .span") != findings
 }
 
+test "a number that's no drill's leaves the drill as it is" {
+  tab = open_tab("/")
+  enter(tab, "Drill no.", each("0", "10000", "2.5"))
+  expect texts(tab, ".masthead [aria-pressed=true], .findings h2")
+    == ["Under Tokyo", "12 spans read over 1/200 (11 estimated), and 7 more can't be ruled out"]
+}
+
 test "once a round has been sent, another number or quake asks first" {
   tab = open_after_rounds(1)
   enter(tab, "Drill no.", "5")

@@ -30,6 +30,12 @@ test "a cursor follows a drag, and leaves the playhead alone" {
   expect seconds_at(tab, "Cursor B").is_near(30.0, 0.2) and seconds_at(tab, "Time") == 32.5
 }
 
+test "the keys step a cursor, and leave the playhead alone" {
+  tab = open_tab("/")
+  for key in ["shift+right", "up"] { tab.press_in("Cursor A", key) }
+  expect texts(tab, ".measurements dd")[0] == "58.98 s" and seconds_at(tab, "Time") == 32.5
+}
+
 // The cracked tower's period is 2.344 s, and the cursors stand on samples that are 0.02 s apart.
 test "one sway of the ringing tower takes its natural period" {
   tab = open_tab("/")

@@ -21,6 +21,28 @@ test "dragging over the traces moves the time and bends the tower, until it's le
   expect tab.attribute(css(".story[data-span='9']"), "transform") != bent
 }
 
+// site/test/pen.test.mjs does the same with a pen, which waits until it's lifted.
+test "a mouse moves the tower as soon as it's pressed" {
+  tab = open_tab("/")
+  point_across(tab, 102.0 / 120.0)
+  tab.pointer_down()
+  expect texts(tab, ".sketch h2") == ["The tower at 102.00 s"]
+}
+
+test "Up and Down step through time too, and an arrow with Ctrl or Alt doesn't" {
+  (key, time) = each(
+    ("up", "32.52"),
+    ("down", "32.48"),
+    ("shift+up", "33.50"),
+    ("ctrl+right", "32.50"),
+    ("alt+right", "32.50"),
+  )
+
+  tab = open_tab("/")
+  tab.press_in(css("#scrubber"), key)
+  expect texts(tab, ".sketch h2") == ["The tower at {time} s"]
+}
+
 test "the keys step through time, and stop at its ends" {
   tab = open_tab("/")
   for (key, time) in [

@@ -57,6 +57,14 @@ pub fn fit_best_sensors(tab: BrowserTab) {
   tab.click("Done")
 }
 
+// Leaves only the basement's and the roof's, with a range that the quake doesn't reach.
+pub fn fit_fewest_sensors(tab: BrowserTab) {
+  tab.click("Sensors")
+  for floor in ["1F", "2F", "6F", "11F", "12F", "15F", "19F"] { tab.click(floor) }
+  tab.type("They saturate at", "±2000 gal")
+  tab.click("Done")
+}
+
 // The opening drill, after the first `count` of these rounds.
 pub fn open_after_rounds(count: Int) -> BrowserTab {
   rounds: List<List<Text>> = [

@@ -82,6 +82,17 @@ test "the buttons zoom about the playhead, which the traces then follow" {
   expect texts(tab, ".tick") == ["34 s", "35 s"]
 }
 
+test "I zooms about the middle while the playhead is out of sight, and W shows the whole record" {
+  tab = open_tab("/")
+  tab.type("First second", "100")
+  tab.focus(css("#scrubber"))
+  for (key, shown) in [("i", ("105", "115")), ("w", ("0", "120"))] {
+    tab.press(key)
+    expect (tab.value("First second"), tab.value("Last second")) == shown
+    expect seconds_at(tab, "Time") == 32.5
+  }
+}
+
 test "the slider chooses the seconds in sight, until another drill begins" {
   tab = open_tab("/")
   tab.type("First second", "20")
