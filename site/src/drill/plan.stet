@@ -1,6 +1,5 @@
-// Where the inspection teams go, round by round, and how that compares with what really happened.
-import ../rules/lean { Limit, Reading }
-import ../rules/tower { Span, roof }
+// Where the inspection teams go, round by round, and what they report.
+import ../rules/tower { Span }
 import ./damage { Damage, damage_from }
 import ./structure { Response }
 
@@ -126,32 +125,4 @@ pub fn Plan.reveal_answer(edit self) {
   if @rounds_sent == 0 { return }
   @ticked = Set()
   @is_revealed = true
-}
-
-// The readings of the spans that really leaned furthest, one for each team.
-pub fn truly_worst(truth: Response, readings: [Reading]) -> List<Reading> {
-  readings.sorted_by(reading => -truth.peak_leans[reading.span])[..team_count]
-}
-
-// The spans that really went over the limit, though they didn't read as over it.
-pub fn overlooked(truth: Response, readings: [Reading], limit: Limit) -> List<Reading> {
-  // A span that really went over is either listed as over or owned up to here.
-  claim every reading in readings {
-    result.has(reading)
-      == (truth.peak_leans[reading.span] * F64(limit) > 1.0 and not reading.lean.is_over(limit))
-  }
-
-  under = readings.filter(reading => not reading.lean.is_over(limit))
-  under.filter(reading => truth.peak_leans[reading.span] * F64(limit) > 1.0)
-}
-
-// The spans that really went over the limit and had no team, with the worst first.
-pub fn never_visited(truth: Response, plan: Plan, limit: Limit) -> List<Span> {
-  claim every span: Span {
-    result.has(span) == (truth.peak_leans[span] * F64(limit) > 1.0 and plan.visit_to(span) is none)
-  }
-
-  spans = List<Span>.filled_by(roof, span => span)
-  over = spans.filter(span => truth.peak_leans[span] * F64(limit) > 1.0)
-  over.filter(span => not plan.has_visited(span)).sorted_by(span => -truth.peak_leans[span])
 }

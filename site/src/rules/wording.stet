@@ -20,6 +20,9 @@ pub fn lean_text(reading: Reading) -> Text {
   "{bound}1/{reading.lean.one_in()}{estimate}"
 }
 
+// A lean from the simulation has no label. Its N is rounded down, as a reading's is.
+pub fn true_lean_text(ratio: F64) -> Text { "1/{(1.0 / ratio).floor().to_fixed(0)}" }
+
 pub table basis_text(is_estimate: Bool, is_lower_bound: Bool) -> Str {
   false | false => "Measured"
   true  | false => "Estimate"

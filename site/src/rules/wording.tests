@@ -13,6 +13,8 @@ test figure {
   true, true   => "≥ 1/199 est."
 }
 
+expect [1.0 / 139.6, 1.0 / 140.01, 1.0 / 128.0].map(true_lean_text) == ["1/139", "1/140", "1/128"]
+
 test "a peak of shaking is rounded to the nearest, and marked only if it's a lower bound" {
   (milligal, shown) = each((0, "0.00"), (126, "0.13"), (1240, "1.2"), (10_600, "11"))
   expect shaking_text(PeakShaking { milligal, at: 0, is_lower_bound: false }) == "{shown} gal"

@@ -279,9 +279,9 @@ fn Session.check_debrief(self) {
   expect @tab.is_visible("Really over the limit, and never visited") == not unvisited.is_empty()
   expect texts(@tab, ".weak b") == [span_label(weak_span(@choices.number))]
 
-  missed = really_over.filter(row => @model.verdict(row) != :over).map(row => row.name())
-  note = "Really over 1/{@model.limit}, though the records didn't show it: {missed.join(", ")}."
-  expect texts(@tab, ".overlooked") == if missed.is_empty() { [] } else { [note] }
+  overlooked = really_over.filter(row => @model.verdict(row) != :over).map(row => row.name())
+  note = "Really over 1/{@model.limit}, though the records didn't show it: {overlooked.join(", ")}."
+  expect texts(@tab, ".overlooked") == if overlooked.is_empty() { [] } else { [note] }
 }
 
 fn Session.check_bars(self) {

@@ -1,23 +1,21 @@
 // What really happened, and how the teams did.
-import ../drill/plan { never_visited, overlooked, team_count, truly_worst }
+import ../drill/scoring
 import ../drill/structure { weak_span }
 import ../rules/tower { Span, occupant }
-import ../rules/wording { lean_text }
+import ../rules/wording { lean_text, true_lean_text }
 import ../state/drill
 import ../state/teams
 import ./span_line { SpanLine, SpanLink }
 
-fn true_lean(span: Span) -> Text {
-  "1/{(1.0 / drill.truth.peak_leans[span]).floor().to_fixed(0)}"
-}
+fn true_lean(span: Span) -> Text { true_lean_text(drill.truth.peak_leans[span]) }
 
 pub view Debrief() {
-  live worst = truly_worst(drill.truth, drill.readings)
-  live reached = @worst.count(reading => teams.plan.has_visited(reading.span))
-  live unvisited = never_visited(drill.truth, teams.plan, drill.limit)
-  live missed = overlooked(drill.truth, drill.readings, drill.limit)
+  live worst = scoring.truly_worst(drill.truth, drill.readings)
+  live reached = scoring.reached_count(@worst, teams.plan)
+  live unvisited = scoring.never_visited(drill.truth, teams.plan, drill.limit)
+  live overlooked = scoring.overlooked(drill.truth, drill.readings, drill.limit)
 
-  <h3>"You reached {@reached} of the {team_count} that leaned furthest"</h3>
+  <h3>"You reached {@reached} of the {scoring.worst_count} that leaned furthest"</h3>
   <ul class="worst">
     for reading in @worst {
       visit = teams.plan.visit_to(reading.span)
@@ -31,14 +29,14 @@ pub view Debrief() {
     }
   </ul>
   <p class="weak">"The weak story is " <SpanLink span={weak_span(drill.number)}/>"."</p>
-  if not @missed.is_empty() {
+  if not @overlooked.is_empty() {
     <p class="note overlooked">
       "Really over 1/{drill.limit}, though the records didn't show it:"
-      for i, reading in @missed {
+      for i, reading in @overlooked {
         " "
         <span class="listed">
           <SpanLink span={reading.span}/>
-          if i < @missed.size - 1 { "," } else { "." }
+          if i < @overlooked.size - 1 { "," } else { "." }
         </span>
       }
     </p>
