@@ -28,6 +28,8 @@ pub fn Viewport.fraction(self, instant: Int) -> F64 {
   F64(instant * sample_ms - @from_ms) / F64(@width_ms)
 }
 
+pub fn Viewport.percent(self, instant: Int) -> F64 { 100.0 * @fraction(instant) }
+
 pub fn Viewport.shows(self, instant: Int) -> Bool { 0.0 <= @fraction(instant) <= 1.0 }
 
 pub fn Viewport.instant_at(self, fraction: F64) -> Instant {

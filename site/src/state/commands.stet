@@ -1,5 +1,6 @@
-// The keyboard's shortcuts.
+// What the keys do: the page's shortcuts, and the steps along the time axis.
 import widgets/shortcuts { Command }
+import ../rules/sampling { last_instant, per_second }
 import ./cursors
 import ./replay
 
@@ -26,5 +27,18 @@ pub fn press(key: KeyEvent) {
     :zoom_in => replay.zoom(2.0)
     :zoom_out => replay.zoom(0.5)
     :show_all => replay.zoom(0.0)
+  }
+}
+
+// How many samples a key moves the playhead or a cursor by.
+pub fn step_for(event: KeyEvent) -> Int? {
+  if event.alt or event.ctrl or event.meta { return none }
+  size = if event.shift { per_second } else { 1 }
+  match event.key {
+    "ArrowLeft" | "ArrowDown" => -size
+    "ArrowRight" | "ArrowUp" => size
+    "Home" => -last_instant
+    "End" => last_instant
+    else => none
   }
 }

@@ -6,16 +6,19 @@ import ../rules/rhythm { is_far_from_rhythm }
 import ../rules/tower { floor_name, span_name }
 import ../rules/wording { shaking_text, time_text }
 import ../rules/sampling { last_instant }
+import ../state/commands { step_for }
 import ../state/cursors { Cursor }
 import ../state/drill
 import ../state/replay
-import ./scrubber { percent, step_for }
+
+// An instant that's out of sight is put at the nearer edge.
+fn percent_in_sight(instant: Int) -> F64 { replay.viewport.percent(instant).clamp(0.0, 100.0) }
 
 pub view Cursors() {
   <div
     class="between"
-    style.left="{percent(cursors.from).clamp(0.0, 100.0)}%"
-    style.right="{100.0 - percent(cursors.to).clamp(0.0, 100.0)}%"
+    style.left="{percent_in_sight(cursors.from)}%"
+    style.right="{100.0 - percent_in_sight(cursors.to)}%"
   ></div>
   for cursor in Cursor.all { <Handle cursor={cursor}/> }
 }
@@ -46,7 +49,7 @@ view Handle(cursor: Cursor) {
     class="cursor"
     class.first={@is_first}
     class.away={not replay.viewport.shows(@instant)}
-    style.left="{percent(@instant).clamp(0.0, 100.0)}%"
+    style.left="{percent_in_sight(@instant)}%"
   >
     <div
       class="handle"

@@ -2,6 +2,7 @@
 import extra/gestures { Motion }
 import ../rules/sampling { last_instant, per_second }
 import ../rules/wording { time_text }
+import ../state/commands { step_for }
 import ../state/replay
 import ./measure { Cursors }
 
@@ -16,8 +17,6 @@ var is_panning = false
 
 // Where a lone finger or pen came down, for as long as the browser may yet take it for scrolling.
 var undecided_from: (F64, F64)? = none
-
-pub fn percent(instant: Int) -> F64 { 100.0 * replay.viewport.fraction(instant) }
 
 fn scrub_to(fraction: F64) { replay.seek(replay.viewport.instant_at(fraction)) }
 
@@ -70,23 +69,12 @@ fn pan_and_zoom(motion: Motion, width: F64) {
   replay.set_viewport(zoomed.panned(-motion.dx / width))
 }
 
-// How many samples a key moves a marker by.
-pub fn step_for(event: KeyEvent) -> Int? {
-  if event.alt or event.ctrl or event.meta { return none }
-  size = if event.shift { per_second } else { 1 }
-  match event.key {
-    "ArrowLeft" | "ArrowDown" => -size
-    "ArrowRight" | "ArrowUp" => size
-    "Home" => -last_instant
-    "End" => last_instant
-    else => none
-  }
-}
-
 pub view Scrubber() {
   <div class="overlay">
     for second in replay.viewport.ticks() {
-      <div class="tick" style.left="{percent(second * per_second)}%"><span>"{second} s"</span></div>
+      <div class="tick" style.left="{replay.viewport.percent(second * per_second)}%">
+        <span>"{second} s"</span>
+      </div>
     }
     <div
       id="scrubber"
@@ -109,7 +97,7 @@ pub view Scrubber() {
     ></div>
     <Cursors/>
     if replay.viewport.shows(replay.now) {
-      <div class="playhead" style.left="{percent(replay.now)}%"></div>
+      <div class="playhead" style.left="{replay.viewport.percent(replay.now)}%"></div>
     }
   </div>
 }
