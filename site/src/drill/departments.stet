@@ -1,5 +1,5 @@
 // How each critical department stands, going by its two spans.
-import ../rules/lean { Limit, Reading, read_span }
+import ../rules/lean { Figure, Limit, Reading, read_span }
 import ../rules/network { Network }
 import ../rules/ranking { Standing, rank, spans_that_are, standing }
 import ../rules/tower { Floor, Span, floor_name, is_critical, occupant }
@@ -29,7 +29,7 @@ claim every span: Span {
 
 // The further of the two leans, with the labels of both. A span that's estimated or saturated may
 // really have leaned further than the other, even if it reads less.
-pub fn Department.furthest(self, network: Network) -> Reading {
+pub fn Department.furthest(self, network: Network) -> Figure {
   spec first = read_span(network, @lower)
   spec second = read_span(network, @upper)
   claim result.lean.one_in() == min(first.lean.one_in(), second.lean.one_in())
@@ -37,9 +37,8 @@ pub fn Department.furthest(self, network: Network) -> Reading {
   claim result.is_lower_bound == (first.is_lower_bound or second.is_lower_bound)
 
   (lower, upper) = (read_span(network, @lower), read_span(network, @upper))
-  further = if upper.lean.one_in() < lower.lean.one_in() { upper } else { lower }
-  Reading {
-    ..further,
+  Figure {
+    lean: if upper.lean.one_in() < lower.lean.one_in() { upper.lean } else { lower.lean },
     is_estimate: lower.is_estimate or upper.is_estimate,
     is_lower_bound: lower.is_lower_bound or upper.is_lower_bound,
   }

@@ -1,6 +1,6 @@
 import ../rules/recording { Recording }
 import ../rules/samples { swaying }
-import ../rules/wording { lean_text }
+import ../rules/wording { figure_text, lean_text }
 import ./structure { Response }
 
 const data_center = Department.data_center
@@ -18,7 +18,7 @@ fn figure_of(network: Network, span: Span) -> Text { lean_text(read_span(network
 test "the figure is that of whichever span leaned further, in either direction" {
   (fifth, sixth, further) = each((3.0, 4.0, 4), (1.0, 4.0, 5), (1.0, -2.0, 5))
   network = tower([swaying(4, 0.0), swaying(5, fifth), swaying(6, sixth)])
-  expect lean_text(data_center.furthest(network)) == figure_of(network, further)
+  expect figure_text(data_center.furthest(network)) == figure_of(network, further)
   expect [100, 130, 200].map(limit => data_center.standing(network, limit))
     == [:not_seen_over, :not_ruled_out, :over]
 }
@@ -27,14 +27,14 @@ test "the figure is that of whichever span leaned further, in either direction" 
 test "an estimate labels the figure and casts doubt, though the measured span reads further" {
   network = tower([swaying(4, 3.0), swaying(5, 4.0)])
   expect standing(read_span(network, 4), 200) == :not_seen_over
-  expect lean_text(data_center.furthest(network)) == "{figure_of(network, 4)} est."
+  expect figure_text(data_center.furthest(network)) == "{figure_of(network, 4)} est."
   expect data_center.standing(network, 200) == :not_ruled_out
 }
 
 test "so does a saturated span" {
   network = tower([swaying(4, 0.0), swaying(5, 1.0), swaying(6, 1.0, range_gal: 20)])
   expect standing(read_span(network, 4), 200) == :not_seen_over
-  expect lean_text(data_center.furthest(network)) == "≥ {figure_of(network, 4)}"
+  expect figure_text(data_center.furthest(network)) == "≥ {figure_of(network, 4)}"
   expect data_center.standing(network, 200) == :not_ruled_out
 }
 

@@ -87,6 +87,9 @@ pub data Reading {
   is_lower_bound: Bool,
 }
 
+// A lean with its labels, which is of no one span or instant.
+pub data Figure { lean: Lean, is_estimate: Bool, is_lower_bound: Bool }
+
 // A shift can read low by this much of the true one, and these micrometers more.
 const error_percent = 8
 const error_shift = 330

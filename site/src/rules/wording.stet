@@ -1,23 +1,35 @@
 // How figures are written. A figure carries its own label, so that no view can leave that off.
-import ./lean { Limit, Reading }
+import ./lean { Figure, Limit, Reading }
 import ./ranking { spans_that_are }
 import ./recording { PeakShaking }
 import ./sampling { seconds }
 
-pub fn lean_text(reading: Reading) -> Text {
-  spec figure = "1/{reading.lean.one_in()}"
-  claim result.starts_with("≥ ") == reading.is_lower_bound
-  claim result.ends_with(" est.") == reading.is_estimate
-  claim result == match (reading.is_lower_bound, reading.is_estimate) {
-    (false, false) => figure
-    (false, true) => "{figure} est."
-    (true, false) => "≥ {figure}"
-    (true, true) => "≥ {figure} est."
+pub fn figure_text(figure: Figure) -> Text {
+  spec bare = "1/{figure.lean.one_in()}"
+  claim result.starts_with("≥ ") == figure.is_lower_bound
+  claim result.ends_with(" est.") == figure.is_estimate
+  claim result == match (figure.is_lower_bound, figure.is_estimate) {
+    (false, false) => bare
+    (false, true) => "{bare} est."
+    (true, false) => "≥ {bare}"
+    (true, true) => "≥ {bare} est."
   }
 
-  bound = if reading.is_lower_bound { "≥ " } else { "" }
-  estimate = if reading.is_estimate { " est." } else { "" }
-  "{bound}1/{reading.lean.one_in()}{estimate}"
+  bound = if figure.is_lower_bound { "≥ " } else { "" }
+  estimate = if figure.is_estimate { " est." } else { "" }
+  "{bound}1/{figure.lean.one_in()}{estimate}"
+}
+
+pub fn lean_text(reading: Reading) -> Text {
+  // So all that's proved of a figure's labels holds for a reading's too.
+  claim result == figure_text(Figure {
+    lean: reading.lean,
+    is_estimate: reading.is_estimate,
+    is_lower_bound: reading.is_lower_bound,
+  })
+
+  Reading { lean, is_estimate, is_lower_bound, .. } = reading
+  figure_text(Figure { lean, is_estimate, is_lower_bound })
 }
 
 // A lean from the simulation has no label. Its N is rounded down, as a reading's is.

@@ -1,6 +1,6 @@
 // One line for each department that the bank asks about first.
 import ../drill/departments { Department }
-import ../rules/wording { lean_text }
+import ../rules/wording { figure_text }
 import ../state/drill
 import ../state/teams
 
@@ -18,7 +18,7 @@ view Line(department: Department) {
 
   <li>
     <span class="title"><b>{department.title()}</b>" ({department.floors()})"</span>
-    <b class="furthest-lean">{lean_text(department.furthest(drill.network))}</b>
+    <b class="furthest-lean">{figure_text(department.furthest(drill.network))}</b>
     <span class="standing standing-{@standing.name}">{@standing.label}</span>
     <span class="visits">{department.visits_text(teams.plan)}</span>
   </li>
