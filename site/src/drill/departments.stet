@@ -1,42 +1,59 @@
-// How each critical department stands, going by its two spans.
+// Which departments are critical, and how each stands, going by its two spans.
 import ../rules/lean { Figure, Limit, Reading, read_span }
 import ../rules/network { Network }
 import ../rules/ranking { Standing, rank, spans_that_are, standing }
-import ../rules/tower { Floor, Span, floor_name, is_critical, occupant }
+import ../rules/tower { Floor, Span, basement, floor_name, occupant }
 import ./damage { Damage }
 import ./plan { Plan }
 
-// In the panel's order.
-pub table Department | lower: Span | upper: Span {
-  data_center        | 4           | 5
-  settlements        | 6           | 7
-  dealing_room       | 11          | 12
+// The bank can't work without these. They're in the panel's order, and `occupant` alone says which
+// spans each has.
+pub table Department | title: Str {
+  data_center        | "Data center"
+  settlements        | "Settlements"
+  dealing_room       | "Dealing room"
 }
 
-pub fn Department.title(self) -> Str { occupant(@lower) }
+fn Department.has(self, span: Span) -> Bool { occupant(span) == @title }
 
-pub fn Department.floors(self) -> Text { "{floor_name(@lower)}–{floor_name(@upper + 1)}" }
+fn Department.lower(self) -> Span {
+  var span = basement
+  while not @has(span) { span += 1 }
+  span
+}
 
-fn Department.has(self, span: Span) -> Bool { span == @lower or span == @upper }
+fn Department.upper(self) -> Span { @lower() + 1 }
 
-// A department has every span that bears its name, and no critical span is left out.
+// Each department is on the floor plan, and has just two spans there, one on top of the other.
+claim every department: Department {
+  any span: Span { occupant(span) == department.title }
+}
+
 claim every span: Span {
-  Department.all.any(department => department.has(span)) == is_critical(span)
-    and every department: Department {
-      department.has(span) == (occupant(span) == department.title())
-    }
+  every department: Department {
+    (span == department.lower() or span == department.upper())
+      == (occupant(span) == department.title)
+  }
+}
+
+pub fn Department.floors(self) -> Text { "{floor_name(@lower())}–{floor_name(@upper() + 1)}" }
+
+pub fn is_critical(span: Span) -> Bool {
+  claim result == (occupant(span) is "Data center" | "Settlements" | "Dealing room")
+
+  Department.all.any(department => department.has(span))
 }
 
 // The further of the two leans, with the labels of both. A span that's estimated or saturated may
 // really have leaned further than the other, even if it reads less.
 pub fn Department.furthest(self, network: Network) -> Figure {
-  spec first = read_span(network, @lower)
-  spec second = read_span(network, @upper)
+  spec first = read_span(network, @lower())
+  spec second = read_span(network, @upper())
   claim result.lean.one_in() == min(first.lean.one_in(), second.lean.one_in())
   claim result.is_estimate == (first.is_estimate or second.is_estimate)
   claim result.is_lower_bound == (first.is_lower_bound or second.is_lower_bound)
 
-  (lower, upper) = (read_span(network, @lower), read_span(network, @upper))
+  (lower, upper) = (read_span(network, @lower()), read_span(network, @upper()))
   Figure {
     lean: if upper.lean.one_in() < lower.lean.one_in() { upper.lean } else { lower.lean },
     is_estimate: lower.is_estimate or upper.is_estimate,
@@ -46,15 +63,16 @@ pub fn Department.furthest(self, network: Network) -> Figure {
 
 // The graver of the two standings, which needn't be that of the span that reads further.
 pub fn Department.standing(self, network: Network, limit: Limit) -> Standing {
-  spec first = standing(read_span(network, @lower), limit)
-  spec second = standing(read_span(network, @upper), limit)
+  spec first = standing(read_span(network, @lower()), limit)
+  spec second = standing(read_span(network, @upper()), limit)
   claim (result == :over) == (first == :over or second == :over)
   claim (result == :not_seen_over) == (first == :not_seen_over and second == :not_seen_over)
 
   // The figure beside it never says otherwise.
   claim (result == :over) == (@furthest(network).lean.one_in() < limit)
 
-  standings = [@lower, @upper].map(span => standing(read_span(network, span), limit))
+  (lower, upper) = (read_span(network, @lower()), read_span(network, @upper()))
+  standings = [standing(lower, limit), standing(upper, limit)]
   if standings.has(:over) { return :over }
   if standings.has(:not_ruled_out) { :not_ruled_out } else { :not_seen_over }
 }
@@ -70,7 +88,7 @@ pub proof fn no_listed_span_is_played_down(
   spec is_over = spans_that_are(:over, rank(network), limit).has(listed)
   spec is_in_doubt = spans_that_are(:not_ruled_out, rank(network), limit).has(listed)
 
-  require occupant(listed.span) == department.title()
+  require occupant(listed.span) == department.title
 
   claim if is_over { department.standing(network, limit) == :over }
   claim if is_in_doubt { department.standing(network, limit) != :not_seen_over }
@@ -81,7 +99,7 @@ pub proof fn no_listed_span_is_played_down(
 pub proof fn a_bare_figure_saw_everything(department: Department, network: Network, floor: Floor) {
   spec figure = department.furthest(network)
 
-  require department.lower <= floor <= department.upper + 1
+  require department.lower() <= floor <= department.upper() + 1
   require not figure.is_estimate and not figure.is_lower_bound
 
   claim any recording in network.recordings {
@@ -100,14 +118,14 @@ pub fn Department.gravest_report(self, plan: Plan) -> Damage? {
 }
 
 pub fn Department.visits_text(self, plan: Plan) -> Text {
-  spec has_both = plan.visit_to(@lower) is not none and plan.visit_to(@upper) is not none
+  spec has_both = plan.visit_to(@lower()) is not none and plan.visit_to(@upper()) is not none
   claim result == match @gravest_report(plan) {
     none => "Not visited"
     some(damage) => "{if has_both { 2 } else { 1 }} of 2 visited. {damage.report}"
   }
 
   gravest = @gravest_report(plan) else return "Not visited"
-  count = Int(plan.has_visited(@lower)) + Int(plan.has_visited(@upper))
+  count = Int(plan.has_visited(@lower())) + Int(plan.has_visited(@upper()))
   "{count} of 2 visited. {gravest.report}"
 }
 

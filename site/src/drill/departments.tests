@@ -5,7 +5,7 @@ import ./structure { Response }
 
 const data_center = Department.data_center
 
-expect Department.all.map(department => "{department.title()} {department.floors()}")
+expect Department.all.map(department => "{department.title} {department.floors()}")
   == ["Data center 4F–6F", "Settlements 6F–8F", "Dealing room 11F–13F"]
 
 // The floors sway together, so a 4 m story leans 1/200 for each 2 cm between its floors.

@@ -1,7 +1,7 @@
 // The spans that are still waiting for a team.
 import ../rules/lean { Limit, Reading }
 import ../rules/ranking { spans_that_are, standing }
-import ../rules/tower { is_critical }
+import ./departments { is_critical }
 import ./plan { Plan }
 
 // The readings are in the ranking's order.

@@ -33,6 +33,7 @@ pub fn floor_name(floor: Floor) -> Text {
 
 pub fn span_name(span: Span) -> Text { "{floor_name(span)}–{floor_name(span + 1)}" }
 
+// The floor plan. A critical department has whichever two spans bear its name here.
 pub table occupant(span: Span) -> Str {
   0       => "Vault"
   1       => "Banking hall"
@@ -46,13 +47,6 @@ pub table occupant(span: Span) -> Str {
   16..=17 => "Risk and audit"
   18..=19 => "Executive offices"
   else    => "Machine room"
-}
-
-// The bank can't work without these.
-pub fn is_critical(span: Span) -> Bool {
-  claim result == (occupant(span) is "Data center" | "Settlements" | "Dealing room")
-
-  span is 4..=7 | 11..=12
 }
 
 // A team can't be sent to the wrong span because two have the same name.

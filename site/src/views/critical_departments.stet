@@ -17,7 +17,7 @@ view Line(department: Department) {
   live standing = department.standing(drill.network, drill.limit)
 
   <li>
-    <span class="title"><b>{department.title()}</b>" ({department.floors()})"</span>
+    <span class="title"><b>{department.title}</b>" ({department.floors()})"</span>
     <b class="furthest-lean">{figure_text(department.furthest(drill.network))}</b>
     <span class="standing standing-{@standing.name}">{@standing.label}</span>
     <span class="visits">{department.visits_text(teams.plan)}</span>

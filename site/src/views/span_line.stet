@@ -1,5 +1,6 @@
 // A span's name, as a button that brings the sketch into view at that span's recorded peak.
-import ../rules/tower { Span, is_critical, occupant, span_name }
+import ../drill/departments { is_critical }
+import ../rules/tower { Span, occupant, span_name }
 import ../state/replay
 
 pub fn show(span: Span) {
