@@ -20,6 +20,7 @@ task start_over {
   show_peak(drill.readings[0].span)
 }
 
+// Puts the playhead at a span's recorded peak, and its lean in the traces. It doesn't scroll.
 pub fn show_peak(chosen: Span) {
   @span = chosen
   seek(read_span(drill.network, chosen).at)

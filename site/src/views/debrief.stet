@@ -5,7 +5,7 @@ import ../rules/tower { Span, occupant }
 import ../rules/wording { lean_text, true_lean_text }
 import ../state/drill
 import ../state/teams
-import ./span_line { SpanLine, SpanLink }
+import ./span_buttons { SpanLine, SpanLink }
 
 fn true_lean(span: Span) -> Text { true_lean_text(drill.truth.peak_leans[span]) }
 

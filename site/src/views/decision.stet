@@ -4,7 +4,7 @@ import ../rules/tower { occupant, span_name }
 import ../state/drill
 import ../state/teams
 import ./debrief { Debrief }
-import ./span_line { SpanLine }
+import ./span_buttons { SpanLine }
 
 // Sending disables the button, which would leave a keyboard with no focus.
 fn send() {

@@ -5,8 +5,5 @@ h2 { flex: 1 1 14em; padding-top: 3px }
 .alarming { color: var(--over) }
 .spans { display: flex; flex-wrap: wrap; align-items: center; gap: 4px; margin-bottom: 6px; color: var(--tone); font-size: 12.5px }
 .spans strong { margin-right: 4px }
-.span { padding: 3px 7px; border-radius: 4px; background: color-mix(in srgb, var(--tone) 10%, transparent); color: inherit; font-size: inherit; white-space: nowrap }
-.span b { color: var(--foreground) }
-.span:hover { background: color-mix(in srgb, var(--tone) 22%, transparent) }
 .furthest { margin: 0 0 8px }
 .refusal { width: 100%; max-width: none; margin: 0; color: var(--over); text-align: right }

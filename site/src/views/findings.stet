@@ -4,7 +4,7 @@ import ../rules/ranking { Standing, spans_that_are }
 import ../rules/tower { span_name }
 import ../rules/wording { headline_text, lean_text }
 import ../state/drill
-import ../state/replay
+import ./span_buttons { SpanChip }
 
 pub view Findings() {
   live over = spans_that_are(:over, drill.readings, drill.limit)
@@ -64,11 +64,7 @@ view Spans(standing: Standing, readings: [Reading]) {
 
   <div class="spans standing-{standing.name}" role="group" aria-label={standing.label}>
     <strong>{standing.label}</strong>
-    for reading in readings {
-      <button class="plain span" on.click={replay.show_peak(reading.span)}>
-        <b>{span_name(reading.span)}</b>" {lean_text(reading)}"
-      </button>
-    }
+    for reading in readings { <SpanChip reading={reading}/> }
   </div>
 }
 

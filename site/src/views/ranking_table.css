@@ -8,7 +8,7 @@
 /* The longest basis wraps, or it would push the standing out of sight. A span's name doesn't wrap in its place. */
 @media (min-width: 761px) {
   .ranking :global(td:nth-child(7)) { white-space: normal }
-  .link { white-space: nowrap }
+  .span-name :global(.link) { white-space: nowrap }
 }
 
 /* A narrow window drops the time and the sensors, and a phone the use and the basis too. The lean still carries its own label. */
@@ -33,6 +33,6 @@
 @media (max-width: 350px) {
   .ranking :global(td), .ranking :global(th) { padding-inline: 2px }
   .ranking :global(td:nth-child(5)) { white-space: normal }
-  .link { white-space: nowrap }
+  .span-name :global(.link) { white-space: nowrap }
   .report { padding-inline: 2px }
 }

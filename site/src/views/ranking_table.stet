@@ -7,7 +7,7 @@ import ../rules/tower { Span, floor_name, occupant, span_name }
 import ../rules/wording { basis_text, lean_text, time_text }
 import ../state/drill
 import ../state/teams
-import ./span_line { Critical, show }
+import ./span_buttons { Critical, SpanLink }
 
 data Line {
   span: Span,
@@ -62,7 +62,7 @@ pub view RankingTable() {
       view cell(line, field) {
         match field {
           "team" => <TeamBox span={line.span}/>
-          "span" => <SpanName span={line.span}/>
+          "span" => <LinkAndTag span={line.span}/>
           "lean" => <b>{line.lean}</b>
           "standing" => <StandingAndReport line={line}/>
           else => "{@table.cell_text(line, field)}"
@@ -72,9 +72,9 @@ pub view RankingTable() {
   </section>
 }
 
-view SpanName(span: Span) {
+view LinkAndTag(span: Span) {
   <span class="span-name">
-    <button class="link" on.click={show(span)}>{span_name(span)}</button>
+    <SpanLink span={span} is_in_sentence={false}/>
     <Critical span={span}/>
   </span>
 }

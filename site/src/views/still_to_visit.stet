@@ -3,7 +3,7 @@ import ../drill/waiting { still_to_visit }
 import ../rules/wording { lean_text }
 import ../state/drill
 import ../state/teams
-import ./span_line { SpanLine }
+import ./span_buttons { SpanLine }
 
 pub view StillToVisit() {
   live waiting = still_to_visit(drill.readings, drill.limit, teams.plan)
