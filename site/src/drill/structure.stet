@@ -28,10 +28,15 @@ data Story {
   shaking: F64 = 0.0,
 }
 
-// Each drill hides one weak span somewhere above the banking hall.
+// The weak span is one from 2F–3F, just above the banking hall, up to 16F–17F. The top four never
+// are. Changing either end would give the drill numbers other records.
+const lowest_weak_span = 2
+const highest_weak_span = 16
+
+// Each drill hides one weak span, which goes by its number alone.
 pub fn weak_span(number: Int) -> Span {
   var choices = random.new(number)
-  2 + choices.below(15)
+  lowest_weak_span + choices.below(highest_weak_span - lowest_weak_span + 1)
 }
 
 fn Story.new(span: Span, is_weak: Bool) -> Story {

@@ -52,3 +52,8 @@ test "the weak story that the debrief names is the one that was built soft" (num
     )
   expect softest == some(Int(weak_span(number)))
 }
+
+test "the weak story can be any from 2F–3F to 16F–17F, and no other" {
+  weak = Set.of(List.filled_by(9999, i => Int(weak_span(i + 1))))
+  expect weak.keys().sorted() == [2, 3, 4, 5, 6, 7, 8, 9, 10, 11, 12, 13, 14, 15, 16]
+}

@@ -25,6 +25,18 @@ pub fn Network.has_sensor(self, floor: Floor) -> Bool {
   @recordings.any(recording => recording.floor == floor)
 }
 
+pub fn Network.at_basement(self) -> read Recording {
+  claim result.floor == basement
+
+  @recordings[0]
+}
+
+pub fn Network.at_roof(self) -> read Recording {
+  claim result.floor == roof
+
+  @recordings[@recordings.size - 1]
+}
+
 // The position of the nearest recording at or below the span's floor. The next one is the nearest
 // at or above its ceiling.
 pub fn Network.position_below(self, span: Span) -> Size {

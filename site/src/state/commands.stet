@@ -1,6 +1,7 @@
 // What the keys do: the page's shortcuts, and the steps along the time axis.
 import widgets/shortcuts { Command }
 import ../rules/sampling { last_instant, per_second }
+import ../rules/viewport { Viewport }
 import ./cursors
 import ./replay
 
@@ -26,7 +27,7 @@ pub fn press(key: KeyEvent) {
     :place_b => cursors.move(:b, replay.now)
     :zoom_in => replay.zoom(2.0)
     :zoom_out => replay.zoom(0.5)
-    :show_all => replay.zoom(0.0)
+    :show_all => replay.set_viewport(Viewport.whole())
   }
 }
 

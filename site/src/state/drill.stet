@@ -5,7 +5,7 @@ import ../drill/structure { respond }
 import ../rules/lean { Limit }
 import ../rules/ranking { rank }
 import ../rules/rhythm
-import ../rules/tower { Floor, basement, roof }
+import ../rules/tower { Floor }
 
 const last_number = 9999
 
@@ -20,7 +20,7 @@ pub var range_gal = sensors.usual_range_gal
 pub live truth = respond(ground_shaking(@kind, @number), @number)
 pub live network = sensors.record(@truth, @sensor_floors, @range_gal, @number)
 pub live readings = rank(@network)
-pub live beats = rhythm.track(@network.below(basement), @network.above(roof - 1))
+pub live beats = rhythm.track(@network.at_basement(), @network.at_roof())
 pub live rhythm_change = rhythm.compare(@beats)
 
 // The rounds belong to one drill, so this is called through teams.stet.
