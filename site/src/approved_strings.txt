@@ -114,7 +114,7 @@ range
 
 // Paths and styles
 M#
-M#,-1000 v2000
+M#,# v#
 M#,# v1
 #px
 auto

@@ -1,16 +1,23 @@
-// Turns samples into an SVG path, in a box that's 10,000 wide and runs from -1,000 to 1,000.
+// Turns samples into an SVG path, in a box whose middle line is at y = 0.
 import ./viewport { Viewport }
 
-pub const view_box = "0 -1000 10000 2000"
+pub const width = 10_000
+pub const height = 2000
+pub const top = -height / 2
+pub const view_box = "0 {top} {width} {height}"
+
 const most_buckets = 600
 
 pub fn x(viewport: Viewport, instant: Int) -> Int {
-  (viewport.fraction(instant) * 10_000.0).round().to_int_clamped()
+  (viewport.fraction(instant) * F64(width)).round().to_int_clamped()
 }
 
 pub fn y(value: F64, full_scale: F64) -> Int {
-  (-1000.0 * value / full_scale).round().to_int_clamped()
+  (F64(top) * value / full_scale).round().to_int_clamped()
 }
+
+// How far down the box a y is, for placing something that's outside the SVG.
+pub fn percent_down(at: Int) -> F64 { 50.0 + F64(at) / (F64(height) / 100.0) }
 
 // The two periods that are marked on the rhythm's lane, in tenths of a second.
 pub data PeriodScale { low: Int, high: Int }

@@ -32,7 +32,9 @@ view SensorLane(recording: Recording, samples: [F64]) {
         if replay.stage == :shaking and recording.is_saturated() {
           <path
             class="clipped"
-            d={@clipped.map(i => "M{plot.x(replay.viewport, i)},-1000 v2000").join("")}
+            d={@clipped
+              .map(i => "M{plot.x(replay.viewport, i)},{plot.top} v{plot.height}")
+              .join("")}
           />
         }
       </svg>
@@ -54,7 +56,7 @@ pub view LeanLane() {
       <svg viewBox={plot.view_box} preserveAspectRatio="none" aria-hidden="true">
         <path
           class="limit"
-          d="M0,{plot.y(@limit, @scale)} H10000 M0,{plot.y(-@limit, @scale)} H10000"
+          d="M0,{plot.y(@limit, @scale)} H{plot.width} M0,{plot.y(-@limit, @scale)} H{plot.width}"
         />
         <path class="ink" d={plot.path(@ratios, @scale, replay.viewport)}/>
       </svg>
@@ -86,13 +88,13 @@ pub view RhythmLane() {
     <span class="name"><b>"Rhythm"</b><small>"Period"</small></span>
     <div class="paper">
       for i, period in @marks key i {
-        <div class="period-mark" style.top="{50.0 + F64(@scale.y(period)) / 20.0}%">
+        <div class="period-mark" style.top="{plot.percent_down(@scale.y(period))}%">
           <small>"{period.to_fixed(1)} s"</small>
         </div>
       }
       <svg viewBox={plot.view_box} preserveAspectRatio="none" aria-hidden="true">
         if drill.rhythm_change is some(found) {
-          <path class="before" d="M0,{@scale.y(found.before)} H10000"/>
+          <path class="before" d="M0,{@scale.y(found.before)} H{plot.width}"/>
         }
         <path class="beats" d={@dots.join("")}/>
       </svg>

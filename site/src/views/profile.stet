@@ -5,16 +5,13 @@ import ../rules/tower { basement, roof }
 import ../rules/wording { lean_text }
 import ../state/drill
 import ../state/replay
-import ./sketch { floor_y }
-
-const left = 220.0
-const longest_bar = 108.0
+import ./drawing { band_left, band_width, bars_left, figures_right, floor_y, longest_bar }
 
 live limit_ratio = 1.0 / F64(drill.limit)
 live scale = longest_bar / max(drill.readings[0].lean.ratio().abs(), @limit_ratio)
 
 pub view Profile() {
-  live limit_x = left + @limit_ratio * @scale
+  live limit_x = bars_left + @limit_ratio * @scale
 
   <g class="profile">
     for reading in drill.readings { <Bar reading={reading}/> }
@@ -26,7 +23,7 @@ pub view Profile() {
       y2={floor_y(basement)}
     />
     <text class="limit-label" x={@limit_x} y={floor_y(roof) - 11.0}>"Limit 1/{drill.limit}"</text>
-    <text class="heading" x="416" y={floor_y(roof) - 11.0}>"Peak"</text>
+    <text class="heading" x={figures_right} y={floor_y(roof) - 11.0}>"Peak"</text>
   </g>
 }
 
@@ -43,18 +40,18 @@ view Bar(reading: Reading) {
     role="presentation"
     on.click={replay.show_peak(reading.span)}
   >
-    <rect class="band" x="32" y={@top} width="388" height={@height} rx="3"/>
+    <rect class="band" x={band_left} y={@top} width={band_width} height={@height} rx="3"/>
     <rect
       class="bar"
       class.estimate={reading.is_estimate}
-      x={left}
+      x={bars_left}
       y={@middle - 6.0}
       width={@length}
       height="12"
     />
     if reading.is_lower_bound {
-      <path class="arrow" d="M{left + @length} {@middle} h12 m-4 -4 l4 4 l-4 4"/>
+      <path class="arrow" d="M{bars_left + @length} {@middle} h12 m-4 -4 l4 4 l-4 4"/>
     }
-    <text x="416" y={@middle + 4.0}>{lean_text(reading)}</text>
+    <text x={figures_right} y={@middle + 4.0}>{lean_text(reading)}</text>
   </g>
 }

@@ -3,24 +3,18 @@ import ../drill/plan { Visit }
 import ../rules/lean { Lean, lean_at }
 import ../rules/pose
 import ../rules/sampling { last_instant }
-import ../rules/tower { Floor, Span, basement, elevation_mm, floor_name, roof }
+import ../rules/tower { Span, basement, floor_name, roof }
 import ../rules/wording { time_text }
 import ../state/drill
 import ../state/replay
 import ../state/teams
+import ./drawing { floor_y, pixels_per_cm, tower_center, tower_half_width, widest_swing }
 import ./profile { Profile }
-
-const pixels_per_cm = 0.06
-const half_width = 40.0
-const center_x = 122.0
-const widest_swing = 44.0
 
 live exaggeration = (widest_swing / pixels_per_cm / pose.reach(drill.network)).to_int_clamped(1, 50)
 
 live floor_xs = pose.places(drill.network, replay.now)
-  .map(cm => center_x + cm * pixels_per_cm * F64(@exaggeration))
-
-pub fn floor_y(floor: Floor) -> F64 { 556.0 - F64(elevation_mm(floor)) / 10.0 * pixels_per_cm }
+  .map(cm => tower_center + cm * pixels_per_cm * F64(@exaggeration))
 
 pub view Sketch() {
   <section class="panel sketch" id="sketch">
@@ -29,16 +23,22 @@ pub view Sketch() {
       <p class="note">"Sway drawn ×{@exaggeration}"</p>
     </header>
     <svg
-      viewBox="0 0 420 568"
+      viewBox="0 0 {drawing.width} {drawing.height}"
       role="img"
       aria-label="The swaying tower, and the peak leans that the table lists"
     >
-      <rect class="earth" x="0" y={floor_y(1)} width="420" height="42"/>
+      <rect
+        class="earth"
+        x="0"
+        y={floor_y(1)}
+        width={drawing.width}
+        height={drawing.height - floor_y(1)}
+      />
       <rect
         class="at-rest"
-        x={center_x - half_width}
+        x={tower_center - tower_half_width}
         y={floor_y(roof)}
-        width={2.0 * half_width}
+        width={2.0 * tower_half_width}
         height={floor_y(basement) - floor_y(roof)}
       />
       <Profile/>
@@ -52,7 +52,7 @@ pub view Sketch() {
         <text
           class="floor"
           class.sensed={drill.network.has_sensor(floor)}
-          x="28"
+          x={drawing.names_right}
           y={floor_y(floor) + 3.5}
         >
           {floor_name(floor)}
@@ -97,16 +97,25 @@ view Story(span: Span) {
     class.unknown={@lean is none}
     class.over={@lean?.is_over(drill.limit) == true}
     data-span={span}
-    transform="matrix(1 0 {@shear} -1 {@floor_xs[span] - half_width} {floor_y(span)})"
+    transform="matrix(1 0 {@shear} -1 {@floor_xs[span] - tower_half_width} {floor_y(span)})"
     role="presentation"
     on.click={replay.show_peak(span)}
   >
-    <rect class="wall" width={2.0 * half_width} height={@height}/>
+    <rect class="wall" width={2.0 * tower_half_width} height={@height}/>
     if @lean is some(known) {
-      <rect class="strain" width={2.0 * half_width} height={@height} fill-opacity={redness(known)}/>
+      <rect
+        class="strain"
+        width={2.0 * tower_half_width}
+        height={@height}
+        fill-opacity={redness(known)}
+      />
     }
     if span != basement {
-      <path class="windows" d="M6 {@height / 2.0} h68" stroke-width={@height - 12.0}/>
+      <path
+        class="windows"
+        d="M6 {@height / 2.0} h{2.0 * tower_half_width - 12.0}"
+        stroke-width={@height - 12.0}
+      />
     }
   </g>
 }
