@@ -3,6 +3,32 @@ import ./views/steps { enter, enter_limit, open_at, send_teams, texts }
 
 with test_tabs
 
+test "the example in README.md runs as shown" {
+  tab = open_tab("/")
+  expect texts(tab, ".findings h2")
+    == ["12 spans read over 1/200 (11 estimated), and 7 more can't be ruled out"]
+  rows = texts(tab, ".ranking tbody tr")
+  first_three: List<Text> = ["12F–13F", "13F–14F", "14F–15F"]
+  for i, span in first_three {
+    expect rows[i].starts_with("1 {span}") and rows[i].contains("1/144 est.")
+    expect rows[i].contains("12F and 15F")
+  }
+
+  expect rows[19].contains("20F–Roof Machine room ≥ 1/497 est.")
+  expect texts(tab, ".still-to-visit h2") == ["Still to visit (19)"]
+
+  send_teams(tab, first_three)
+  expect texts(tab, ".log .ending") == List<Text>.filled(3, "30 min")
+  expect texts(tab, ".log p") == List<Text>.filled(3, "Heavy: doors jammed")
+  expect texts(tab, ".still-to-visit h2") == ["Still to visit (16)"]
+
+  tab.click("Show what really happened")
+  expect texts(tab, ".decision h3")[0] == "You reached 2 of the 3 that leaned furthest"
+  expect texts(tab, ".worst li")[0].starts_with("Missed 5F–6F Data center")
+  expect texts(tab, ".worst small")[0] == "Really 1/139, and read as 1/187 est."
+  expect texts(tab, ".weak") == ["The weak story is 5F–6F."]
+}
+
 test "the shortcuts do what the help says" {
   tab = open_tab("/")
   tab.click("Help")
