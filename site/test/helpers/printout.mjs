@@ -1,8 +1,11 @@
 // Prints the page on A4, and tells what can be seen on the paper.
+import assert from "node:assert/strict";
 import { overlap, readSheets } from "./pdf.mjs";
 
 export const INK = "#1f3a66";
 export const PANEL = "#fffdf8";
+export const FLOORS = ["B1", ...Array.from({ length: 20 }, (_, below) => `${below + 1}F`), "Roof"];
+export const SPANS = FLOORS.slice(1).map((ceiling, floor) => `${FLOORS[floor]}–${ceiling}`);
 
 // Gives every mark, with the number of its `sheet` and those of its points that are `hidden`.
 export async function print(tab, { landscape, printBackground }) {
@@ -53,16 +56,23 @@ export function readScreen(tab) {
 }
 
 // Each word has to be on the paper as often as it's on the screen.
-export function missingWords(screen, marks) {
+function missingWords(screen, marks) {
   const text = legibleText(marks);
   return [...new Set(screen.words)].filter((word) => text.split(word).length - 1 < screen.words.filter((other) => other === word).length);
 }
 
 // A panel is known by its color, and by being larger than a row of the table.
-export function coveredPanels(marks) {
+function coveredPanels(marks) {
   const panels = marks.filter(({ color, box }) => color === PANEL && box.width > 300 && box.height > 90 && box.width < marks[0].box.width - 2);
   return panels.filter((panel, index) => panels.slice(index + 1).some((later) => {
     const { width, height } = overlap(panel.box, later.box);
     return later.sheet === panel.sheet && width > 1 && height > 1;
   }));
+}
+
+export function assertShows(marks, screen) {
+  assert.deepEqual(
+    { missing: missingWords(screen, marks), traceCount: wholeTraces(marks).length, covered: coveredPanels(marks).length },
+    { missing: [], traceCount: screen.traceCount, covered: 0 },
+  );
 }
